@@ -1,0 +1,67 @@
+// A trip's running analysis, which is the state that stations save and pass along.
+//
+// A state always covers the first readings of one trip, with none missing. So of two states for a
+// trip, the one with more readings includes the other, and no two ever have to be merged.
+import ./ids { TripId }
+
+pub const hot_celsius = 85
+
+// What the sensors measured during one second.
+pub data Sample { metres: u32, load_kg: u32, tire_celsius: i16, tire_kpa: u16 }
+
+// `number` counts from 0 within the trip.
+pub data Reading { trip: TripId, number: Size, sample: Sample }
+
+pub data Totals {
+  metres: i128 = 0,
+  kg_metres: i128 = 0,
+  hottest_celsius: i16? = none,
+  lowest_kpa: u16? = none,
+  current_hot_seconds: Size = 0,
+  longest_hot_seconds: Size = 0,
+}
+
+fn Totals.including(self, sample: Sample) -> Totals {
+  hot_seconds = if sample.tire_celsius >= hot_celsius { @current_hot_seconds + 1 } else { 0 }
+  Totals {
+    metres: @metres + sample.metres,
+    kg_metres: @kg_metres + i128(sample.load_kg) * sample.metres,
+    hottest_celsius: max(@hottest_celsius else sample.tire_celsius, sample.tire_celsius),
+    lowest_kpa: min(@lowest_kpa else sample.tire_kpa, sample.tire_kpa),
+    current_hot_seconds: hot_seconds,
+    longest_hot_seconds: max(@longest_hot_seconds, hot_seconds),
+  }
+}
+
+pub type TripState {
+  pub readonly trip: TripId,
+  pub readonly count: Size = 0,
+  pub readonly totals: Totals = Totals {},
+  counted: ProofOnly<List<Reading>> = proof_only([]),
+}
+  // It has counted this trip's readings 0, 1, 2 and so on, once each, and nothing else.
+  claim @counted.size == @count
+  claim every at, reading in @counted { reading.trip == @trip and reading.number == at }
+
+  // Its distance and its haulage come from exactly those readings.
+  claim @totals.metres == @counted.sum(reading => reading.sample.metres)
+  claim @totals.kg_metres
+    == @counted.sum(reading => Int(reading.sample.load_kg) * reading.sample.metres)
+
+pub fn TripState.new(trip: TripId) -> TripState { TripState { trip } }
+
+// Counts the reading if it's the next one of this trip. A repeat, one that's early and one from
+// another trip are all ignored, so a sender may safely offer any reading at any time.
+pub fn TripState.offer(edit self, reading: Reading) {
+  claim @trip == old @trip
+  claim if reading.trip == old @trip and reading.number == old @count {
+    @counted == old @counted + [reading]
+  } else {
+    identical(self, old self)
+  }
+
+  if reading.trip != @trip or reading.number != @count { return }
+  @totals = @totals.including(reading.sample)
+  @count += 1
+  @counted = proof_only(@counted + [reading])
+}

@@ -1,0 +1,18 @@
+// Values that the tests of several modules share.
+import ./analysis { Reading, Sample, TripState }
+import ./ids { TripId }
+
+pub const trip = TripId(0)
+pub const other_trip = TripId(1)
+pub const sample = Sample { metres: 10, load_kg: 200_000, tire_celsius: 60, tire_kpa: 700 }
+
+// Returns the readings of `trip` that are numbered `from..to`.
+pub fn readings(from: Size, to: Size) -> List<Reading> {
+  List.filled_by(to - from, at => Reading { trip, number: from + at, sample })
+}
+
+pub fn state_with(count: Size, of: TripId = trip) -> TripState {
+  var state = TripState.new(of)
+  for number in 0..count { state.offer(Reading { trip: of, number, sample }) }
+  state
+}
