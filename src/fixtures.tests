@@ -1,6 +1,7 @@
 // Values that the tests of several modules share.
 import ./analysis { Reading, Sample, TripState }
-import ./ids { TripId }
+import ./disk { Disk, Receipt }
+import ./ids { StationId, TripId }
 
 pub const trip = TripId(0)
 pub const other_trip = TripId(1)
@@ -15,4 +16,10 @@ pub fn state_with(count: Size, of: TripId = trip) -> TripState {
   var state = TripState.new(of)
   for number in 0..count { state.offer(Reading { trip: of, number, sample }) }
   state
+}
+
+pub fn receipt_for(count: Size, of: TripId = trip, at: StationId = StationId(0)) -> Receipt {
+  var disk = Disk.new(at)
+  disk.save(state_with(count, of))
+  disk.receipt(of) else panic("it was just saved")
 }
