@@ -1,0 +1,28 @@
+// What the nodes say to each other. Any message may be lost, repeated or overtaken.
+import ./analysis { Reading }
+import ./disk { Receipt }
+import ./ids { TripId, TruckId }
+
+// A truck numbers its visits. One begins when it comes to another station or turns to its next
+// trip, so a higher number makes everything with a lower one out of date.
+pub type Visit = Size
+
+// From a truck to the station that's near. The first of a visit has no readings, since the truck
+// doesn't yet know which ones the station lacks.
+pub data Upload {
+  truck: TruckId,
+  visit: Visit,
+  trip: TripId,
+  receipt: Receipt? = none,  // The truck has discarded what this covers.
+  readings: List<Reading> = [],
+  final_count: Size? = none,  // How many readings there are, once the trip has ended.
+}
+
+// Where a station got the state with which it took over.
+pub table Source | label: Str {
+  fetched        | "fetched, no copy"
+  local          | "needed no copy"
+}
+
+// From a station that has taken over, to the truck.
+pub data Status { visit: Visit, source: Source, counted: Size, receipt: Receipt? = none }

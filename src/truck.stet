@@ -1,0 +1,106 @@
+// The rules that a truck follows. It uploads its oldest unfinished trip to whichever station is
+// near, starting from where that station says it has got to.
+import ./analysis { Sample }
+import ./backlog { Backlog }
+import ./ids { StationId, TripId, TruckId }
+import ./messages { Status, Upload, Visit }
+
+pub const readings_per_upload = 64
+
+pub type Truck {
+  pub readonly id: TruckId,
+  pub readonly station: StationId,
+  pub readonly visit: Visit = 0,
+  pub readonly backlogs: List<Backlog> = [],  // One for each trip so far, oldest first.
+  pub readonly finished_count: Size = 0,
+  pub readonly is_driving: Bool = false,
+  pub readonly resent_count: Size = 0,
+  counted: Size? = none,  // The station's last word in this visit, on how many readings it has.
+  sent_count: Size = 0,   // How many of this trip's readings have been sent at least once.
+}
+  // It never moves on from a trip that still has unconfirmed readings.
+  claim @finished_count <= @backlogs.size
+  claim every at in 0..@finished_count { @backlogs[at].kept.is_empty() }
+  claim if @is_driving { @finished_count < @backlogs.size }
+
+pub fn Truck.new(id: TruckId, station: StationId) -> Truck { Truck { id, station } }
+
+pub fn Truck.is_idle(self) -> Bool { @finished_count == @backlogs.size }
+
+// Whether a station has taken over in this visit.
+pub fn Truck.is_served(self) -> Bool { @counted is not none }
+
+fn Truck.begin_visit(edit self, station: StationId) {
+  @station = station
+  @visit += 1
+  @counted = none
+}
+
+pub fn Truck.start_trip(edit self, trip: TripId, station: StationId) {
+  require not @is_driving
+
+  @begin_visit(station)
+  @backlogs.push(Backlog.new(trip))
+  @is_driving = true
+}
+
+pub fn Truck.come_near(edit self, station: StationId) { @begin_visit(station) }
+
+pub fn Truck.record(edit self, sample: Sample, ends_trip: Bool) {
+  require @is_driving
+
+  @backlogs[@backlogs.size - 1].record(sample)
+  @is_driving = not ends_trip
+}
+
+// The number of readings in the trip that's being uploaded, if that trip has ended.
+fn Truck.final_count(self) -> Size? {
+  if @is_driving and @finished_count == @backlogs.size - 1 { return none }
+  @backlogs[@finished_count].taken_count()
+}
+
+// Returns what to send now. A truck sends this every second, which also repeats what was lost.
+pub fn Truck.upload(edit self) -> Upload {
+  require not @is_idle()
+
+  backlog = @backlogs[@finished_count]
+  var upload = Upload {
+    truck: @id,
+    visit: @visit,
+    trip: backlog.trip,
+    receipt: backlog.receipt,
+    final_count: @final_count(),
+  }
+
+  if @counted is some(counted) {
+    first = max(counted, backlog.discarded)
+    upload.readings = backlog.readings_from(first, readings_per_upload)
+    end = first + upload.readings.size
+    @resent_count += min(end, @sent_count) - first
+    @sent_count = max(@sent_count, end)
+  }
+
+  upload
+}
+
+// Returns whether to upload again at once. Only progress asks for that, so that repeated replies
+// can't multiply the traffic.
+pub fn Truck.hear(edit self, status: Status) -> Bool {
+  if @is_idle() { return false }
+
+  // A receipt stays true, so one from an earlier visit is as good as any.
+  if status.receipt is some(receipt) { @backlogs[@finished_count].confirm(receipt) }
+  if @final_count() is not none and @backlogs[@finished_count].kept.is_empty() {
+    @finished_count += 1
+    @sent_count = 0
+    @begin_visit(@station)
+    return not @is_idle()
+  }
+
+  if status.visit != @visit { return false }
+
+  // The count may go down, since a station that drops a session forgets what it hadn't saved.
+  is_progress = if @counted is some(before) { status.counted > before } else { true }
+  @counted = status.counted
+  is_progress and status.counted < @backlogs[@finished_count].taken_count()
+}

@@ -1,0 +1,61 @@
+import ./fixtures { other_trip, readings, receipt_for, sample, trip }
+
+fn truck_with(count: Size) -> Truck {
+  var truck = Truck.new(TruckId(0), StationId(0))
+  truck.start_trip(trip, StationId(0))
+  for _ in 0..count { truck.record(sample, ends_trip: false) }
+  truck
+}
+
+fn Truck.status(self, counted: Size) -> Status { Status { visit: @visit, source: :local, counted } }
+
+test "a truck sends no readings until a station says what it lacks" {
+  var truck = truck_with(100)
+  expect truck.upload().readings == []
+  expect truck.hear(truck.status(0))
+  expect truck.upload().readings == readings(0, 64)
+  expect not truck.hear(truck.status(0))
+  expect truck.hear(truck.status(64))
+  expect truck.upload().readings == readings(64, 100)
+  expect not truck.hear(truck.status(100))
+  expect truck.resent_count == 0
+}
+
+test "readings that were counted but not saved are resent to the next station" {
+  var truck = truck_with(10)
+  _ = truck.hear(truck.status(0))
+  _ = truck.upload()
+  _ = truck.hear(Status { ..truck.status(10), receipt: receipt_for(4) })
+  expect truck.backlogs[0].kept.size == 6
+
+  truck.come_near(StationId(1))
+  expect truck.upload().receipt == receipt_for(4)
+  expect truck.hear(truck.status(7))
+  expect truck.upload().readings == readings(7, 10) and truck.resent_count == 3
+}
+
+test "a late reply from the last station gives its receipt, but doesn't take over" {
+  var truck = truck_with(10)
+  late = Status { ..truck.status(10), receipt: receipt_for(4) }
+  truck.come_near(StationId(1))
+  expect not truck.hear(late)
+  expect not truck.is_served() and truck.backlogs[0].discarded == 4
+}
+
+test "the next trip waits until the last one is wholly confirmed" {
+  var truck = truck_with(2)
+  truck.record(sample, ends_trip: true)
+  truck.start_trip(other_trip, StationId(0))
+  truck.record(sample, ends_trip: false)
+
+  _ = truck.hear(truck.status(0))
+  expect truck.upload().readings == readings(0, 3)
+  _ = truck.hear(Status { ..truck.status(3), receipt: receipt_for(2) })
+  expect truck.upload().trip == trip and truck.upload().final_count == 3
+
+  last = Status { ..truck.status(3), receipt: receipt_for(3) }
+  expect truck.hear(last)
+  expect not truck.hear(last)
+  expect truck.upload() == Upload { truck: TruckId(0), visit: truck.visit, trip: other_trip }
+  expect truck.backlogs[1].kept.size == 1
+}
