@@ -48,6 +48,12 @@ pub type TripState {
   claim @totals.kg_metres
     == @counted.sum(reading => Int(reading.sample.load_kg) * reading.sample.metres)
 
+pub TripState is Equal {
+  fn equals(self, other: TripState) -> Bool {
+    @trip == other.trip and @count == other.count and @totals == other.totals
+  }
+}
+
 pub fn TripState.new(trip: TripId) -> TripState { TripState { trip } }
 
 // Counts the reading if it's the next one of this trip. A repeat, one that's early and one from

@@ -1,7 +1,7 @@
 // What the nodes say to each other. Any message may be lost, repeated or overtaken.
-import ./analysis { Reading }
+import ./analysis { Reading, TripState }
 import ./disk { Receipt }
-import ./ids { TripId, TruckId }
+import ./ids { StationId, TripId, TruckId }
 
 // A truck numbers its visits. One begins when it comes to another station or turns to its next
 // trip, so a higher number makes everything with a lower one out of date.
@@ -18,6 +18,8 @@ pub data Upload {
   final_count: Size? = none,  // How many readings there are, once the trip has ended.
 }
 
+pub fn Upload.discarded(self) -> Size { @receipt?.count else 0 }
+
 // Where a station got the state with which it took over.
 pub table Source | label: Str {
   fetched        | "fetched, no copy"
@@ -26,3 +28,8 @@ pub table Source | label: Str {
 
 // From a station that has taken over, to the truck.
 pub data Status { visit: Visit, source: Source, counted: Size, receipt: Receipt? = none }
+
+// From one station to another.
+pub type Note =
+  | fetch(truck: TruckId, trip: TripId, reply_to: StationId)  // Asks for a saved state.
+  | fetched(truck: TruckId, state: TripState)

@@ -1,0 +1,112 @@
+// The rules that a station follows. Each event returns what the station does about it. Only trucks
+// retry: a station that's waiting for something asks again when the truck next uploads.
+import ./analysis { TripState }
+import ./disk { Disk }
+import ./ids { StationId, TruckId }
+import ./memory { Memory }
+import ./messages { Note, Source, Status, Upload, Visit }
+import ./session { Session }
+
+// One full upload has to be enough to start a save. Otherwise a backlog might never drain over a
+// radio so poor that each session expires first.
+pub type SaveEvery = Int where 1 <= it <= 60
+
+pub data Policy { save_every: SaveEvery = 10 }
+
+pub type Action =
+  | reply(TruckId, Status)
+  | tell(StationId, Note)
+  | write(TruckId, TripState)  // Whoever runs the station calls `finish_write` when it's done.
+
+pub type Station {
+  pub readonly id: StationId,
+  pub readonly memory: Memory,
+  pub readonly disk: Disk,
+  policy: Policy,
+  newest_visits: Map<TruckId, Visit> = Map(),
+  expired_at: Duration = 0s,
+}
+
+pub fn Station.new(id: StationId, capacity: Size, policy: Policy) -> Station {
+  Station { id, memory: Memory.new(capacity), disk: Disk.new(id), policy }
+}
+
+// Frees the memory that has been idle for too long. It looks at most once a second.
+pub fn Station.expire(edit self, now: Duration) {
+  if now - @expired_at < 1s { return }
+  @expired_at = now
+  @memory.expire(now)
+}
+
+// Notes that the truck has reached this visit. Returns false if it's known to have begun a later
+// one.
+fn Station.note_visit(edit self, truck: TruckId, visit: Visit) -> Bool {
+  edit newest = @newest_visits.get_or_insert(truck, visit)
+  newest = max(newest, visit)
+  newest == visit
+}
+
+pub fn Station.hear_upload(edit self, upload: Upload, now: Duration) -> List<Action> {
+  @expire(now)
+  truck = upload.truck
+  if not @note_visit(truck, upload.visit) { return [] }
+  if @memory.session(truck)?.visit != upload.visit { @open_session(upload, now) }
+
+  // If there was no room, the truck keeps its readings and asks again.
+  edit session = @memory.session(truck) else return []
+  session.hear(upload, now)
+  if not session.is_behind() { return @serve(truck) }
+
+  // A session can only be behind a receipt, but this upload may be from before the truck had one.
+  receipt = upload.receipt else return []
+  [:tell(receipt.station, :fetch(truck, upload.trip, @id))]
+}
+
+fn Station.open_session(edit self, upload: Upload, now: Duration) {
+  state = @disk.states.get(upload.trip) else TripState.new(upload.trip)
+  source: Source = if state.count >= upload.discarded() { :local } else { :fetched }
+  _ = @memory.open_session(upload.truck, Session.new(upload, state, source, now))
+}
+
+pub fn Station.hear_note(edit self, note: Note, now: Duration) -> List<Action> {
+  @expire(now)
+  match note {
+    :fetch(truck, trip, reply_to) => {
+      state = @disk.states.get(trip) else panic("a fetch goes to the station on a receipt")
+      [:tell(reply_to, :fetched(truck, state))]
+    }
+    :fetched(truck, state) => {
+      edit session = @memory.session(truck) else return []
+      if session.catch_up(state) { @serve(truck) } else { [] }
+    }
+  }
+}
+
+pub fn Station.finish_write(edit self, truck: TruckId, state: TripState) -> List<Action> {
+  @disk.save(state)
+  session = @memory.session(truck) else return []
+  if session.state.trip != state.trip or session.is_behind() { return [] }
+  @serve(truck)
+}
+
+// Tells the truck how far its session has got, starts a save if one is due, and ends the session
+// once the whole trip is saved.
+fn Station.serve(edit self, truck: TruckId) -> List<Action> {
+  edit session = @memory.session(truck) else panic("only a truck with a session is served")
+  receipt = @disk.receipt(session.state.trip)
+  status = Status {
+    visit: session.visit,
+    source: session.source,
+    counted: session.state.count,
+    receipt,
+  }
+
+  var actions: List<Action> = [:reply(truck, status)]
+  if receipt is some(saved) and session.final_count == saved.count {
+    @memory.drop_before(truck, status.visit + 1)
+    return actions
+  }
+
+  if session.start_save(@policy.save_every) is some(state) { actions.push(:write(truck, state)) }
+  actions
+}

@@ -1,0 +1,74 @@
+import ./fixtures { other_trip, readings, receipt_for, state_with, trip }
+
+const truck = TruckId(0)
+const other_truck = TruckId(1)
+const here = StationId(1)
+const behind = StationId(0)
+
+fn new_station(capacity: Size = 4) -> Station { Station.new(here, capacity, Policy {}) }
+
+fn hello(visit: Visit = 1) -> Upload { Upload { truck, visit, trip } }
+
+// The first upload of a truck that has discarded some readings, on the last station's receipt.
+fn arrival(discarded: Size) -> Upload {
+  Upload { ..hello(visit: 2), receipt: receipt_for(discarded, at: behind) }
+}
+
+fn reply(visit: Visit, source: Source, counted: Size) -> Action {
+  :reply(truck, Status { visit, source, counted })
+}
+
+test "readings are confirmed only when their save has finished" {
+  var station = new_station()
+  expect station.hear_upload(Upload { ..hello(), readings: readings(0, 9) }, 0s)
+    == [reply(1, :local, 9)]
+  expect station.hear_upload(Upload { ..hello(), readings: readings(5, 10) }, 1s)
+    == [reply(1, :local, 10), :write(truck, state_with(10))]
+  expect station.hear_upload(Upload { ..hello(), readings: readings(10, 11) }, 2s)
+    == [reply(1, :local, 11)]
+
+  status = Status { visit: 1, source: :local, counted: 11, receipt: receipt_for(10, at: here) }
+  expect station.finish_write(truck, state_with(10)) == [:reply(truck, status)]
+}
+
+test "a trip's last reading is saved at once, and its receipt can be asked for again" {
+  var station = new_station()
+  last = Upload { ..hello(), readings: readings(0, 3), final_count: 3 }
+  expect station.hear_upload(last, 0s) == [reply(1, :local, 3), :write(truck, state_with(3))]
+
+  confirmation = station.finish_write(truck, state_with(3))
+  expect station.memory.sessions.is_empty()
+  expect station.hear_upload(last, 1s) == confirmation
+  expect station.memory.sessions.is_empty()
+}
+
+test "a station that lacks discarded readings fetches them before it takes over" {
+  var station = new_station()
+  fetch = Action.tell(behind, :fetch(truck, trip, here))
+  expect station.hear_upload(arrival(20), 0s) == [fetch]
+  expect station.hear_note(:fetched(truck, state_with(19)), 0s) == []
+  expect station.hear_note(:fetched(truck, state_with(20, of: other_trip)), 0s) == []
+  expect station.hear_upload(arrival(20), 1s) == [fetch]
+  expect station.hear_note(:fetched(truck, state_with(20)), 1s) == [reply(2, :fetched, 20)]
+  expect station.hear_note(:fetched(truck, state_with(20)), 1s) == []
+}
+
+test "a fetch is answered from the disk" {
+  var station = new_station()
+  _ = station.finish_write(truck, state_with(10))
+  expect station.hear_note(:fetch(truck, trip, behind), 0s)
+    == [:tell(behind, :fetched(truck, state_with(10)))]
+}
+
+test "a full station makes a truck wait until another falls silent" {
+  var station = new_station(capacity: 1)
+  _ = station.hear_upload(Upload { truck: other_truck, visit: 1, trip: other_trip }, 0s)
+  expect station.hear_upload(hello(), 9s) == []
+  expect station.hear_upload(hello(), 10s) == [reply(1, :local, 0)]
+}
+
+test "an upload from an earlier visit is ignored" {
+  var station = new_station()
+  _ = station.hear_upload(hello(visit: 3), 0s)
+  expect station.hear_upload(hello(visit: 1), 0s) == []
+}
