@@ -1,0 +1,57 @@
+const mine = `
+  {
+    "stations": [{"name": "pit"}, {"name": "fork", "memory": 2}, {"name": "dump"}],
+    "roads": [
+      {"from": "pit", "to": "fork", "metres": 500, "dead_zones": [{"from_metres": 0, "to_metres": 100}]},
+      {"from": "fork", "to": "dump", "metres": 300}
+    ],
+    "trips": [{"truck": "T1", "route": ["dump", "fork", "pit"], "start": 5}],
+    "gaps": [{"truck":"T1", "from": 10, "until": 20}]
+  }
+  `
+
+// Returns why the mine is refused once `wrong` has been written for `right`.
+fn refusal(right: Str, wrong: Str) -> Text {
+  _ = parse(mine.replace(right, wrong)) catch e { return e.message }
+  "accepted"
+}
+
+test "a road can be driven backward, with its dead zones in the same place" {
+  scenario = parse(mine)
+  expect scenario.trips[0].legs[1] == Leg {
+    from: StationId(1),
+    to: StationId(0),
+    metres: 500,
+    dead_zones: [DeadZone { from_metres: 400, to_metres: 500 }],
+  }
+
+  expect scenario.gaps == [Gap { from: 10s, until: 20s, station: none, truck: TruckId(0) }]
+}
+
+test "names have to refer to one thing each" {
+  expect refusal(`"name": "dump"`, `"name": "pit"`)
+    == "stations[2]: there's already a station named pit"
+  expect refusal(`"to": "dump"`, `"to": "mill"`) == "roads[1]: there's no station named mill"
+  expect refusal(`"to": "dump"`, `"to": "fork"`) == "roads[1]: a road must join two stations"
+  expect refusal(`"to": "dump"`, `"to": "pit"`)
+    == "roads[1]: there's already a road from fork to pit"
+  expect refusal(`"fork", "pit"]`, `"pit"]`) == "trips[0]: there's no road from dump to pit"
+  expect refusal(`"truck":"T1"`, `"truck":"T2"`) == "gaps[0]: there's no truck named T2"
+}
+
+test "values have to make sense" {
+  expect refusal(`"memory": 2`, `"memory": 0`).contains("must be at least 1")
+  expect refusal(`"memory": 2`, `"memroy": 2`).contains("memroy")
+  expect refusal(`"name": "pit"`, `"name": "p\nit"`).contains("must be a printable name")
+  expect refusal(`"metres": 300`, `"metres": 0`).contains("a road must have a length")
+  expect refusal(`"metres": 500`, `"metres": 99`).contains("a dead zone must be on its road")
+  expect refusal(`, "fork", "pit"]`, `]`).contains("a route needs at least two stations")
+  expect refusal(`"until": 20`, `"until": 10`).contains("from must be before until")
+  expect refusal(`"start": 5`, `"start": -5`).contains("trips[0].start")
+}
+
+test "a damaged file is read or refused, and never panics" (position: u16, byte: u8) {
+  var bytes = copy mine.bytes
+  bytes[Int(position) % bytes.size] = byte
+  _ = parse(bytes) catch _ {}
+}

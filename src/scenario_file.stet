@@ -1,0 +1,46 @@
+// The JSON that describes a mine. Ranges are checked here, and names in scenario.stet.
+import json { Json }
+import ./station { SaveEvery }
+
+pub type Name = Text
+  where not it.is_blank() and not it.char_list().any(c => c.is_unsafe_to_print()),
+    "must be a printable name"
+
+// These ranges are far beyond any real mine. They keep the arithmetic exact, and a run finite.
+pub type Seconds = Int where 0 <= it <= 366 * 24 * 3600
+pub type Milliseconds = Int where 0 <= it <= 60_000
+pub type Metres = Int where 0 <= it <= 1_000_000
+pub type Tonnes = Int where 0 <= it <= 10_000
+pub type Speed = Int where 1 <= it <= 1000
+pub type Capacity = Size where it >= 1, "must be at least 1"
+
+pub data MineFile is Json {
+  stations: List<StationEntry>,
+  roads: List<RoadEntry>,
+  trips: List<TripEntry>,
+  gaps: List<GapEntry> = [],
+  save_every: SaveEvery = 10,
+  save_ms: Milliseconds = 50,
+}
+
+pub data StationEntry { name: Name, memory: Capacity = 8 }
+
+pub data RoadEntry { from: Name, to: Name, metres: Metres, dead_zones: List<DeadZone> = [] }
+  where metres > 0, "a road must have a length",
+    dead_zones.all(zone => zone.to_metres <= metres), "a dead zone must be on its road"
+
+// A stretch of road with no radio. Both distances are from the road's start.
+pub data DeadZone { from_metres: Metres, to_metres: Metres }
+  where from_metres < to_metres, "from_metres must be less than to_metres"
+
+pub data TripEntry {
+  truck: Name,
+  route: List<Name>,
+  start: Seconds = 0,
+  load_tonnes: Tonnes = 0,
+  speed_kmh: Speed = 30,
+} where route.size >= 2, "a route needs at least two stations"
+
+// A time with no radio. Without a station it's at every station, and likewise for a truck.
+pub data GapEntry { from: Seconds, until: Seconds, station: Name? = none, truck: Name? = none }
+  where from < until, "from must be before until"
