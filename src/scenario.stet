@@ -1,7 +1,9 @@
 // A mine's stations, trips and radio gaps, with every name checked and turned into an id.
 import json
 import ./ids { StationId, TripId, TruckId }
-import ./scenario_file { DeadZone, MineFile, RoadEntry, Speed, StationEntry, Tonnes, TripEntry }
+import ./scenario_file {
+  DeadZone, Link, MineFile, RoadEntry, Speed, StationEntry, Tonnes, TripEntry,
+}
 import ./station { Policy }
 
 // A road, as it's driven in one direction.
@@ -22,6 +24,8 @@ pub data Scenario {
   truck_names: List<Text>,
   trips: List<Trip>,
   gaps: List<Gap>,
+  radio: Link,
+  backhaul: Link,
   policy: Policy,
   save_time: Duration,
 }
@@ -67,6 +71,8 @@ pub fn parse(bytes: [u8]) -> Scenario {
     truck_names: trucks.keys(),
     trips,
     gaps,
+    radio: file.radio,
+    backhaul: file.backhaul,
     policy: Policy { save_every: file.save_every },
     save_time: Duration.from_ms(file.save_ms),
   }

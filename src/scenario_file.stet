@@ -12,6 +12,9 @@ pub type Milliseconds = Int where 0 <= it <= 60_000
 pub type Metres = Int where 0 <= it <= 1_000_000
 pub type Tonnes = Int where 0 <= it <= 10_000
 pub type Speed = Int where 1 <= it <= 1000
+
+// A link that lost everything would be a gap with no end.
+pub type Percent = Int where 0 <= it <= 90
 pub type Capacity = Size where it >= 1, "must be at least 1"
 
 pub data MineFile is Json {
@@ -19,6 +22,8 @@ pub data MineFile is Json {
   roads: List<RoadEntry>,
   trips: List<TripEntry>,
   gaps: List<GapEntry> = [],
+  radio: Link = Link {},
+  backhaul: Link = Link {},
   save_every: SaveEvery = 10,
   save_ms: Milliseconds = 50,
 }
@@ -40,6 +45,14 @@ pub data TripEntry {
   load_tonnes: Tonnes = 0,
   speed_kmh: Speed = 30,
 } where route.size >= 2, "a route needs at least two stations"
+
+// A message takes `delay_ms`, and up to `jitter_ms` more.
+pub data Link {
+  delay_ms: Milliseconds = 20,
+  jitter_ms: Milliseconds = 10,
+  loss_percent: Percent = 0,
+  repeat_percent: Percent = 0,
+}
 
 // A time with no radio. Without a station it's at every station, and likewise for a truck.
 pub data GapEntry { from: Seconds, until: Seconds, station: Name? = none, truck: Name? = none }

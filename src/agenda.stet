@@ -1,0 +1,38 @@
+// The simulation's clock, and the events that are still to come.
+
+type Entry<T> { at: Duration, order: Size, event: T }
+
+pub type Agenda<T> {
+  pub readonly now: Duration = 0s,
+  entries: Heap<Entry<T>> = Heap(),
+  added_count: Size = 0,
+}
+
+// Events at the same time keep the order in which they were added, so that every run repeats.
+fn is_before<T>(a: Entry<T>, b: Entry<T>) -> Bool { (a.at, a.order) < (b.at, b.order) }
+
+pub fn Agenda.add(edit self, delay: Duration, take event: T) {
+  require delay >= 0s
+
+  @entries.push(Entry { at: @now + delay, order: @added_count, event }, (a, b) => is_before(a, b))
+  @added_count += 1
+}
+
+// Moves the clock on to the next event, and returns it.
+pub fn Agenda.advance(edit self) -> T? {
+  Entry { at, event, .. } = try @entries.pop((a, b) => is_before(a, b))
+  @now = at
+  event
+}
+
+test "events come in order of time, and then of adding" {
+  var agenda = Agenda<Int> {}
+  agenda.add(2s, 1)
+  agenda.add(1s, 2)
+  agenda.add(2s, 3)
+  expect agenda.advance() == 2 and agenda.now == 1s
+
+  agenda.add(1s, 4)
+  expect [agenda.advance(), agenda.advance(), agenda.advance()] == [1, 3, 4]
+  expect agenda.advance() is none and agenda.now == 2s
+}
