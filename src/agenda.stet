@@ -8,6 +8,8 @@ pub type Agenda<T> {
   added_count: Size = 0,
 }
 
+pub fn Agenda.new() -> Agenda<T> { Agenda {} }
+
 // Events at the same time keep the order in which they were added, so that every run repeats.
 fn is_before<T>(a: Entry<T>, b: Entry<T>) -> Bool { (a.at, a.order) < (b.at, b.order) }
 
@@ -26,7 +28,7 @@ pub fn Agenda.advance(edit self) -> T? {
 }
 
 test "events come in order of time, and then of adding" {
-  var agenda = Agenda<Int> {}
+  var agenda = Agenda<Int>.new()
   agenda.add(2s, 1)
   agenda.add(1s, 2)
   agenda.add(2s, 3)

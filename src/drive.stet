@@ -12,6 +12,7 @@ const cold_kpa = 690.0
 pub data Step { sample: Sample, near: StationId, has_radio: Bool, ends_trip: Bool }
 
 pub type Drive {
+  pub readonly id: TripId,
   trip: Trip,
   noise: random.Rng,
   leg_index: Size = 0,
@@ -20,7 +21,7 @@ pub type Drive {
 }
 
 pub fn Drive.new(id: TripId, trip: Trip, seed: Int) -> Drive {
-  Drive { trip, noise: random.stream(seed, Int(id)) }
+  Drive { id, trip, noise: random.stream(seed, Int(id)) }
 }
 
 // A leg takes at least two seconds, so that the truck is near each of its ends for at least one.

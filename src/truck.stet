@@ -27,9 +27,6 @@ pub fn Truck.new(id: TruckId, station: StationId) -> Truck { Truck { id, station
 
 pub fn Truck.is_idle(self) -> Bool { @finished_count == @backlogs.size }
 
-// Whether a station has taken over in this visit.
-pub fn Truck.is_served(self) -> Bool { @counted is not none }
-
 fn Truck.begin_visit(edit self, station: StationId) {
   @station = station
   @visit += 1
@@ -39,7 +36,7 @@ fn Truck.begin_visit(edit self, station: StationId) {
 pub fn Truck.start_trip(edit self, trip: TripId, station: StationId) {
   require not @is_driving
 
-  @begin_visit(station)
+  if station != @station { @begin_visit(station) }
   @backlogs.push(Backlog.new(trip))
   @is_driving = true
 }

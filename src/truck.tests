@@ -39,7 +39,7 @@ test "a late reply from the last station gives its receipt, but doesn't take ove
   late = Status { ..truck.status(10), receipt: receipt_for(4) }
   truck.come_near(StationId(1))
   expect not truck.hear(late)
-  expect not truck.is_served() and truck.backlogs[0].discarded == 4
+  expect truck.upload().readings == [] and truck.backlogs[0].discarded == 4
 }
 
 test "the next trip waits until the last one is wholly confirmed" {

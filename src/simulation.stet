@@ -1,0 +1,208 @@
+// Runs a scenario. It moves the trucks and carries the messages, and is all that the nodes share.
+import random
+import ./agenda { Agenda }
+import ./analysis { TripState }
+import ./drive { Drive }
+import ./ids { StationId, TripId, TruckId }
+import ./messages { Note, Source, Status, Upload }
+import ./network { Channel, Gaps }
+import ./scenario { Gap, Scenario }
+import ./station { Action, Station }
+import ./truck { Truck }
+
+type Event =
+  | gap_begins(Gap)
+  | gap_ends(Gap)
+  | tick(TruckId)
+  | upload(StationId, Upload)
+  | status(TruckId, Status)
+  | note(StationId, Note)
+  | written(StationId, TruckId, TripState)
+
+// A truck has come near another station. The delay lasts until it hears that station take over.
+pub data Handover {
+  trip: TripId,
+  from: StationId,
+  to: StationId,
+  at: Duration,
+  takeover: Takeover? = none,  // It stays none if the truck moves on first.
+}
+
+pub data Takeover { source: Source, delay: Duration }
+
+// The truck's computer, and all about the truck that the computer doesn't know.
+pub type Vehicle {
+  pub readonly truck: Truck,
+  trips_to_come: Deque<TripId> = Deque(),
+  drive: Drive? = none,
+  has_radio: Bool = true,
+  open_handover: Size? = none,  // An index into `handovers`.
+}
+
+pub type Simulation {
+  pub readonly scenario: Scenario,
+  pub readonly stations: List<Station>,
+  pub readonly vehicles: List<Vehicle>,
+  pub readonly handovers: List<Handover> = [],
+  pub readonly radio: Channel,
+  pub readonly backhaul: Channel,
+  seed: Int,
+  gaps: Gaps = Gaps.new(),
+  agenda: Agenda<Event> = Agenda.new(),
+}
+
+pub fn Simulation.new(scenario: Scenario, seed: Int) -> Simulation {
+  var simulation = Simulation {
+    scenario,
+    stations: List.filled_by(scenario.stations.size, at => {
+      Station.new(StationId(at), scenario.stations[at].memory, scenario.policy)
+    }),
+    vehicles: new_vehicles(scenario),
+
+    // Each trip's sensors have the stream with that trip's number.
+    radio: Channel.new(scenario.radio, random.stream(seed, -1)),
+    backhaul: Channel.new(scenario.backhaul, random.stream(seed, -2)),
+    seed,
+  }
+
+  for gap in scenario.gaps {
+    simulation.agenda.add(gap.from, :gap_begins(gap))
+    simulation.agenda.add(gap.until, :gap_ends(gap))
+  }
+
+  for at in 0..simulation.vehicles.size { simulation.agenda.add(0s, :tick(TruckId(at))) }
+
+  simulation
+}
+
+// A truck drives its trips in order of their start times.
+fn new_vehicles(scenario: Scenario) -> List<Vehicle> {
+  var trips_by_truck = List.filled(scenario.truck_names.size, List<TripId>())
+  for at, trip in scenario.trips { trips_by_truck[Int(trip.truck)].push(TripId(at)) }
+
+  List.filled_by(trips_by_truck.size, at => {
+    trips = trips_by_truck[at].sorted_by(id => scenario.trip(id).start)
+    truck = Truck.new(TruckId(at), scenario.trip(trips[0]).legs[0].from)
+    Vehicle { truck, trips_to_come: Deque.of(trips) }
+  })
+}
+
+// Runs until every trip is confirmed and the network is quiet.
+pub fn run(scenario: Scenario, seed: Int) -> Simulation {
+  var simulation = Simulation.new(scenario, seed)
+  while simulation.step() {}
+  simulation
+}
+
+// Handles the next event. Returns false if there are no more.
+pub fn Simulation.step(edit self) -> Bool {
+  event = @agenda.advance() else return false
+  now = @agenda.now
+  match event {
+    :gap_begins(gap) => @gaps.begin(gap)
+    :gap_ends(gap) => @gaps.end(gap)
+    :tick(truck) => @tick(truck)
+    :status(truck, status) => @deliver_status(truck, status)
+    :upload(id, upload) => @act(id, station => station.hear_upload(upload, now))
+    :note(id, note) => @act(id, station => station.hear_note(note, now))
+    :written(id, truck, state) => @act(id, station => station.finish_write(truck, state))
+  }
+
+  true
+}
+
+// One second in the life of a truck.
+fn Simulation.tick(edit self, id: TruckId) {
+  @drive_on(id)
+  @start_due_trip(id)
+  vehicle = @vehicles[Int(id)]
+  if not vehicle.truck.is_idle() {
+    @send_upload(id)
+    @agenda.add(1s, :tick(id))
+  } else if vehicle.trips_to_come.first() is some(next) {
+    @agenda.add(@scenario.trip(next).start - @agenda.now, :tick(id))
+  }
+}
+
+fn Simulation.drive_on(edit self, id: TruckId) {
+  edit vehicle = @vehicles[Int(id)]
+  edit drive = vehicle.drive else return
+  step = drive.advance()
+  if step.near != vehicle.truck.station {
+    vehicle.open_handover = @handovers.size
+    @handovers.push(Handover {
+      trip: drive.id,
+      from: vehicle.truck.station,
+      to: step.near,
+      at: @agenda.now,
+    })
+
+    vehicle.truck.come_near(step.near)
+  }
+
+  vehicle.has_radio = step.has_radio
+  vehicle.truck.record(step.sample, step.ends_trip)
+  if step.ends_trip { vehicle.drive = none }
+}
+
+fn Simulation.start_due_trip(edit self, id: TruckId) {
+  edit vehicle = @vehicles[Int(id)]
+  next = vehicle.trips_to_come.first() else return
+  trip = @scenario.trip(next)
+  if vehicle.drive is not none or trip.start > @agenda.now { return }
+
+  origin = trip.legs[0].from
+  if origin != vehicle.truck.station { vehicle.open_handover = none }
+  vehicle.truck.start_trip(next, origin)
+  vehicle.drive = Drive.new(next, trip, @seed)
+  vehicle.trips_to_come.pop_front()
+}
+
+// This is asked as a message is sent, so one that's under way may arrive after the truck has left.
+fn Simulation.in_contact(self, station: StationId, truck: TruckId) -> Bool {
+  vehicle = @vehicles[Int(truck)]
+  vehicle.truck.station == station and vehicle.has_radio and not @gaps.separate(station, truck)
+}
+
+fn Simulation.send_upload(edit self, id: TruckId) {
+  station = @vehicles[Int(id)].truck.station
+  if not @in_contact(station, id) { return }
+  upload = @vehicles[Int(id)].truck.upload()
+  for delay in @radio.send() { @agenda.add(delay, :upload(station, upload)) }
+}
+
+fn Simulation.deliver_status(edit self, id: TruckId, status: Status) {
+  edit vehicle = @vehicles[Int(id)]
+  if status.visit == vehicle.truck.visit and vehicle.open_handover.take() is some(at) {
+    edit handover = @handovers[at]
+    handover.takeover = Takeover { source: status.source, delay: @agenda.now - handover.at }
+  }
+
+  if vehicle.truck.hear(status) { @send_upload(id) }
+}
+
+// Gives a station an event, and carries out what it decides.
+fn Simulation.act(edit self, id: StationId, decide: fn(edit Station) -> List<Action>) {
+  for action in decide(edit @stations[Int(id)]) {
+    match action {
+      :reply(truck, status) => if @in_contact(id, truck) {
+        for delay in @radio.send() { @agenda.add(delay, :status(truck, status)) }
+      }
+      :tell(to, note) => for delay in @backhaul.send() { @agenda.add(delay, :note(to, note)) }
+      :write(truck, state) => @agenda.add(@scenario.save_time, :written(id, truck, state))
+    }
+  }
+}
+
+// Returns each trip's state, in the scenario's order, from the disk that its last receipt names.
+pub fn Simulation.saved_trips(self) -> List<TripState> {
+  var states = List<TripState>()
+  for vehicle in @vehicles {
+    for backlog in vehicle.truck.backlogs {
+      receipt = backlog.receipt else panic("a run ends only when every trip is confirmed")
+      states.push(@stations[Int(receipt.station)].disk.states[receipt.trip])
+    }
+  }
+
+  states.sorted_by(state => Int(state.trip))
+}

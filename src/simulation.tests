@@ -1,0 +1,73 @@
+import ./model { plain_totals, steps_of }
+import ./scenario
+
+// A pit and a fork that leads to a crusher and a dump. At 36 km/h each road takes a minute, so a
+// trip that starts at 0 comes near the fork at 31 s, and near the next station at 91 s.
+fn mine(trips: [Text], more: Str = "") -> Scenario {
+  layout = `
+    "stations": [{"name": "pit"}, {"name": "fork"}, {"name": "crusher"}, {"name": "dump"}],
+    "roads": [
+      {"from": "pit", "to": "fork", "metres": 600},
+      {"from": "fork", "to": "crusher", "metres": 600},
+      {"from": "fork", "to": "dump", "metres": 600}
+    ],
+    "radio": {"delay_ms": 10, "jitter_ms": 0},
+    "backhaul": {"delay_ms": 200, "jitter_ms": 0}
+    `
+  scenario.parse("\{{layout}, \"trips\": [{trips.join(", ")}] {more}}") catch e {
+    panic("{e.message}")
+  }
+}
+
+fn trip(route: Str, start: Int = 0, truck: Str = "T1") -> Text {
+  stops = route.words().map(name => "\"{name}\"").join(", ")
+  "\{\"truck\": \"{truck}\", \"route\": [{stops}], \"start\": {start}, \"speed_kmh\": 36, \"load_tonnes\": 200}"
+}
+
+// Runs a scenario, and expects each trip's saved totals to be those of all its readings.
+fn checked_run(plan: Scenario) -> Simulation {
+  simulation = run(plan, seed: 1)
+  states = simulation.saved_trips()
+  expect states.size == plan.trips.size
+  for at, state in states {
+    samples = steps_of(TripId(at), plan.trips[at], seed: 1).map(step => step.sample)
+    expect state.count == samples.size and state.totals == plain_totals(samples)
+  }
+
+  simulation
+}
+
+fn Simulation.takeovers(self) -> List<Takeover?> { @handovers.map(handover => handover.takeover) }
+
+// A fetch takes a round trip by radio and one over the backhaul.
+const fetched: Takeover? = Takeover { source: :fetched, delay: 420ms }
+
+test "a trip's state follows the truck from station to station" {
+  simulation = checked_run(mine([trip("pit fork crusher")]))
+  expect simulation.handovers.map(handover => handover.at) == [31s, 91s]
+  expect simulation.takeovers() == [fetched, fetched]
+}
+
+test "a truck that passes a station in a gap catches up at the next one" {
+  gap = `, "gaps": [{"station": "fork", "from": 0, "until": 1000}]`
+  expect checked_run(mine([trip("pit fork crusher")], gap)).takeovers() == [none, fetched]
+}
+
+test "a gap at a handover counts toward its delay" {
+  gap = `, "gaps": [{"truck": "T1", "from": 25, "until": 36}]`
+  expect checked_run(mine([trip("pit fork")], gap)).takeovers()[0]?.delay == 5420ms
+}
+
+test "readings stay with their own trips when a gap spans the end of one and the start of the next" {
+  gap = `, "gaps": [{"from": 100, "until": 400}]`
+  trips = [trip("pit fork crusher"), trip("crusher fork pit"), trip("pit fork dump fork")]
+  _ = checked_run(mine(trips, gap))
+}
+
+test "a truck drives its trips by start time, one at a time, wherever they begin" {
+  trips = [trip("dump fork", start: 500), trip("pit fork", start: 10), trip("fork pit", start: 10)]
+  expect checked_run(mine(trips)).handovers.map(handover => (Int(handover.trip), handover.at))
+    == [(1, 41s), (2, 101s), (0, 531s)]
+}
+
+test "a mine with no trips has nothing to do" { expect checked_run(mine([])).handovers == [] }
