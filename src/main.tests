@@ -1,0 +1,39 @@
+// These tests run the real main on a simulated machine.
+import server/scenarios { CommandResult, run_command }
+
+const fork_mine: Str = embed "../examples/fork.json"
+const fork_report: Str = embed "../test/fork.out"
+
+fn with_tool(scene: fn()) {
+  scenarios.run(main, autostart: false, files: [("fork.json", fork_mine)], scene)
+}
+
+test "the report on a small mine" with scenarios {
+  with_tool(() => {
+    expect run_command("fork.json --handovers") == CommandResult { stdout: fork_report }
+    expect run_command("- --handovers", input: fork_mine) == CommandResult { stdout: fork_report }
+    expect run_command("fork.json").stdout == fork_report.cut_text("\nEach handover").0
+  })
+}
+
+test "another seed gives other readings" with scenarios {
+  with_tool(() => {
+    expect run_command("fork.json --seed 2").stdout != run_command("fork.json").stdout
+  })
+}
+
+test "a mine with nothing in it gets an empty report" with scenarios {
+  with_tool(() => {
+    result = run_command("-", input: `{"stations": [], "roads": [], "trips": []}`)
+    expect result.exit_code == 0 and result.stdout.contains("Handover delays")
+  })
+}
+
+test "a bad mine exits with 1, and a missing file with 2" with scenarios {
+  with_tool(() => {
+    expect run_command("-", input: fork_mine.replace(`"to": "dump"`, `"to": "mill"`))
+      == CommandResult { exit_code: 1, stderr: "haul: roads[2]: there's no station named mill\n" }
+    expect run_command("x")
+      == CommandResult { exit_code: 2, stderr: "haul: \"x\": no such file or folder\n" }
+  })
+}

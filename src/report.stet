@@ -1,0 +1,132 @@
+// What the command prints about a finished run.
+import unicode
+import ./ids { TripId }
+import ./messages { Source }
+import ./simulation { Simulation }
+
+pub fn summary(run: Simulation) -> Text {
+  [trips(run), delays(run), stations(run), traffic(run)].join("\n")
+}
+
+// The first `text_columns` are aligned to the left, and the rest are numbers.
+fn section(title: Str, text_columns: Size, rows: [List<Text>]) -> Text {
+  alignments = List<unicode.Align>.filled_by(rows[0].size, at => if at < text_columns {
+    :left
+  } else {
+    :right
+  })
+
+  lines = unicode.format_table(rows, alignments).lines().map(line => "  {line.trim_end()}\n")
+  "{title}\n{lines.join("")}"
+}
+
+fn tonne_km(kg_metres: i128) -> Text {
+  tenths = (kg_metres + 50_000) / 100_000
+  "{tenths / 10}.{tenths % 10}"
+}
+
+fn or_dash<T: Shown>(value: T?) -> Text {
+  if value is some(known) { "{known}" } else { "-" }
+}
+
+fn trips(run: Simulation) -> Text {
+  var rows: List<List<Text>> = [
+    ["trip", "truck", "from", "to", "readings", "metres", "tonne-km", "max °C", "min kPa", "hot s"],
+  ]
+
+  states = run.saved_trips()
+  for state in states {
+    trip = run.scenario.trip(state.trip)
+    rows.push([
+      trip_number(state.trip),
+      run.scenario.truck_name(trip.truck),
+      run.scenario.station_name(trip.legs[0].from),
+      run.scenario.station_name(trip.legs[trip.legs.size - 1].to),
+      "{state.count}",
+      "{state.totals.metres}",
+      tonne_km(state.totals.kg_metres),
+      or_dash(state.totals.hottest_celsius),
+      or_dash(state.totals.lowest_kpa),
+      "{state.totals.longest_hot_seconds}",
+    ])
+  }
+
+  rows.push([
+    "all",
+    "",
+    "",
+    "",
+    "{states.sum(state => state.count)}",
+    "{states.sum(state => state.totals.metres)}",
+    tonne_km(states.sum(state => state.totals.kg_metres)),
+  ])
+
+  section("Trips", 4, rows)
+}
+
+fn trip_number(trip: TripId) -> Text { "{Int(trip) + 1}" }
+
+const missed_label = "missed"
+
+// Returns the least value that this percentage of a sorted list doesn't exceed.
+fn percentile(sorted: [Int], percent: Int) -> Int? {
+  sorted.get((sorted.size * percent).ceil_div(100) - 1)
+}
+
+fn delays(run: Simulation) -> Text {
+  var rows: List<List<Text>> = [["state", "count", "median ms", "95% ms", "worst ms"]]
+  takeovers = run.handovers.filter_map(handover => handover.takeover)
+  for source in Source.all {
+    ms = takeovers.filter(one => one.source == source).map(one => one.delay.ms()).sorted()
+    rows.push([
+      source.label,
+      "{ms.size}",
+      or_dash(percentile(ms, 50)),
+      or_dash(percentile(ms, 95)),
+      or_dash(ms.last()),
+    ])
+  }
+
+  rows.push([missed_label, "{run.handovers.size - takeovers.size}", "-", "-", "-"])
+  section("Handover delays", 1, rows)
+}
+
+pub fn each_handover(run: Simulation) -> Text {
+  var rows: List<List<Text>> = [["trip", "from", "to", "state", "at s", "delay ms"]]
+  for handover in run.handovers {
+    rows.push([
+      trip_number(handover.trip),
+      run.scenario.station_name(handover.from),
+      run.scenario.station_name(handover.to),
+      handover.takeover?.source.label else missed_label,
+      "{handover.at.seconds()}",
+      or_dash(handover.takeover?.delay.ms()),
+    ])
+  }
+
+  section("Each handover", 4, rows)
+}
+
+fn stations(run: Simulation) -> Text {
+  var rows: List<List<Text>> = [["station", "memory", "peak"]]
+  for station in run.stations {
+    memory = station.memory
+    rows.push([run.scenario.station_name(station.id), "{memory.capacity}", "{memory.peak}"])
+  }
+
+  section("Stations", 1, rows)
+}
+
+fn traffic(run: Simulation) -> Text {
+  section("Traffic", 1, [
+    ["radio messages", "{run.radio.sent_count}"],
+    ["  lost", "{run.radio.lost_count}"],
+    ["backhaul messages", "{run.backhaul.sent_count}"],
+    ["  lost", "{run.backhaul.lost_count}"],
+    ["readings resent", "{run.vehicles.sum(vehicle => vehicle.truck.resent_count)}"],
+  ])
+}
+
+expect tonne_km(1_249_999) == "1.2" and tonne_km(1_250_000) == "1.3" and tonne_km(0) == "0.0"
+expect percentile([1, 2, 3, 4], 50) == 2 and percentile([1, 2, 3, 4], 95) == 4
+expect percentile([7], 50) == 7 and percentile([], 50) is none

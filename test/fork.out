@@ -1,0 +1,35 @@
+Trips
+  trip  truck  from  to       readings  metres  tonne-km  max °C  min kPa  hot s
+  1     T1     pit   crusher       144    1200     240.2      66      689      0
+  2     T2     pit   crusher       144    1200     263.6      67      690      0
+  3     T3     pit   dump          180    1500     270.1      71      689      0
+  all                              468    3900     773.9
+
+Handover delays
+  state             count  median ms  95% ms  worst ms
+  fetched, no copy      6        420     420       420
+  needed no copy        0          -       -         -
+  missed                0          -       -         -
+
+Stations
+  station  memory  peak
+  pit           8     1
+  fork          2     1
+  crusher       8     1
+  dump          8     1
+
+Traffic
+  radio messages     1002
+    lost                0
+  backhaul messages    12
+    lost                0
+  readings resent      40
+
+Each handover
+  trip  from  to       state             at s  delay ms
+  1     pit   fork     fetched, no copy    37       420
+  1     fork  crusher  fetched, no copy   109       420
+  2     pit   fork     fetched, no copy   237       420
+  2     fork  crusher  fetched, no copy   309       420
+  3     pit   fork     fetched, no copy   437       420
+  3     fork  dump     fetched, no copy   527       420
