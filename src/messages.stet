@@ -7,6 +7,10 @@ import ./ids { StationId, TripId, TruckId }
 // trip, so a higher number makes everything with a lower one out of date.
 pub type Visit = Size
 
+// The truck left station `at` for the next one, where it began this visit. It had come from `from`,
+// unless its trip began there.
+pub data Turn { from: StationId?, at: StationId, to: StationId, visit: Visit }
+
 // From a truck to the station that's near. The first of a visit has no readings, since the truck
 // doesn't yet know which ones the station lacks.
 pub data Upload {
@@ -14,6 +18,7 @@ pub data Upload {
   visit: Visit,
   trip: TripId,
   receipt: Receipt? = none,  // The truck has discarded what this covers.
+  turn: Turn? = none,        // How it came here, unless its trip began here.
   readings: List<Reading> = [],
   final_count: Size? = none,  // How many readings there are, once the trip has ended.
 }
@@ -33,3 +38,4 @@ pub data Status { visit: Visit, source: Source, counted: Size, receipt: Receipt?
 pub type Note =
   | fetch(truck: TruckId, trip: TripId, reply_to: StationId)  // Asks for a saved state.
   | fetched(truck: TruckId, state: TripState)
+  | turned(truck: TruckId, turn: Turn)  // To the station that the truck has just left.

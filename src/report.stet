@@ -5,7 +5,7 @@ import ./messages { Source }
 import ./simulation { Simulation }
 
 pub fn summary(run: Simulation) -> Text {
-  [trips(run), delays(run), stations(run), traffic(run)].join("\n")
+  [trips(run), delays(run), stations(run), turns(run), traffic(run)].join("\n")
 }
 
 // The first `text_columns` are aligned to the left, and the rest are numbers.
@@ -115,6 +115,26 @@ fn stations(run: Simulation) -> Text {
   }
 
   section("Stations", 1, rows)
+}
+
+// Lists only the ways into a station that have led to more than one way out.
+fn turns(run: Simulation) -> Text {
+  var rows: List<List<Text>> = [["at", "from", "to", "seen"]]
+  for station in run.stations {
+    for from, exits in station.turns.exits {
+      if exits.size == 1 { continue }
+      for exit in station.turns.likeliest(from, exits.size) {
+        rows.push([
+          run.scenario.station_name(station.id),
+          from.map(id => run.scenario.station_name(id)) else "(start)",
+          run.scenario.station_name(exit.to),
+          "{exit.times_seen}",
+        ])
+      }
+    }
+  }
+
+  section("Turns learned at forks", 3, rows)
 }
 
 fn traffic(run: Simulation) -> Text {

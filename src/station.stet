@@ -4,8 +4,9 @@ import ./analysis { TripState }
 import ./disk { Disk }
 import ./ids { StationId, TruckId }
 import ./memory { Memory }
-import ./messages { Note, Source, Status, Upload, Visit }
+import ./messages { Note, Source, Status, Turn, Upload, Visit }
 import ./session { Session }
+import ./turns { Turns }
 
 // One full upload has to be enough to start a save. Otherwise a backlog might never drain over a
 // radio so poor that each session expires first.
@@ -22,8 +23,10 @@ pub type Station {
   pub readonly id: StationId,
   pub readonly memory: Memory,
   pub readonly disk: Disk,
+  pub readonly turns: Turns = Turns.new(),
   policy: Policy,
   newest_visits: Map<TruckId, Visit> = Map(),
+  counted_turns: Map<TruckId, Visit> = Map(),  // Each truck's latest, since notes may be repeated.
   expired_at: Duration = 0s,
 }
 
@@ -50,7 +53,18 @@ pub fn Station.hear_upload(edit self, upload: Upload, now: Duration) -> List<Act
   @expire(now)
   truck = upload.truck
   if not @note_visit(truck, upload.visit) { return [] }
-  if @memory.session(truck)?.visit != upload.visit { @open_session(upload, now) }
+
+  var actions = List<Action>()
+  if @memory.session(truck)?.visit != upload.visit {
+    if upload.turn is some(turn) { actions.push(:tell(turn.at, :turned(truck, turn))) }
+    @open_session(upload, now)
+  }
+
+  actions + @feed_session(upload, now)
+}
+
+fn Station.feed_session(edit self, upload: Upload, now: Duration) -> List<Action> {
+  truck = upload.truck
 
   // If there was no room, the truck keeps its readings and asks again.
   edit session = @memory.session(truck) else return []
@@ -79,7 +93,22 @@ pub fn Station.hear_note(edit self, note: Note, now: Duration) -> List<Action> {
       edit session = @memory.session(truck) else return []
       if session.catch_up(state) { @serve(truck) } else { [] }
     }
+    :turned(truck, turn) => @see_off(truck, turn)
   }
+}
+
+// Frees the room of a truck that has left, and learns from the way it went.
+fn Station.see_off(edit self, truck: TruckId, turn: Turn) -> List<Action> {
+  if @counted_turns.get(truck) is some(counted) and counted >= turn.visit { return [] }
+  @counted_turns[truck] = turn.visit
+  @turns.observe(turn.from, turn.to)
+  @move_on(truck, turn.visit)
+  []
+}
+
+fn Station.move_on(edit self, truck: TruckId, visit: Visit) {
+  _ = @note_visit(truck, visit)
+  @memory.drop_before(truck, visit)
 }
 
 pub fn Station.finish_write(edit self, truck: TruckId, state: TripState) -> List<Action> {

@@ -1,9 +1,11 @@
 import ./fixtures { other_trip, readings, receipt_for, state_with, trip }
+import ./turns { Exit }
 
 const truck = TruckId(0)
 const other_truck = TruckId(1)
 const here = StationId(1)
 const behind = StationId(0)
+const ahead = StationId(2)
 
 fn new_station(capacity: Size = 4) -> Station { Station.new(here, capacity, Policy {}) }
 
@@ -71,4 +73,21 @@ test "an upload from an earlier visit is ignored" {
   var station = new_station()
   _ = station.hear_upload(hello(visit: 3), 0s)
   expect station.hear_upload(hello(visit: 1), 0s) == []
+}
+
+test "a station tells the last one which way the truck went" {
+  var station = new_station()
+  turn = Turn { from: none, at: behind, to: here, visit: 1 }
+  expect station.hear_upload(Upload { ..hello(), turn }, 0s)
+    == [:tell(behind, :turned(truck, turn)), reply(1, :local, 0)]
+  expect station.hear_upload(Upload { ..hello(), turn }, 1s) == [reply(1, :local, 0)]
+}
+
+test "news of a turn frees the truck's room, and is counted once however often it comes" {
+  var station = new_station()
+  _ = station.hear_upload(hello(), 0s)
+  turn = Turn { from: behind, at: here, to: ahead, visit: 2 }
+  for _ in 0..3 { _ = station.hear_note(:turned(truck, turn), 1s) }
+  expect station.turns.exits_after(behind) == [Exit { to: ahead, times_seen: 1 }]
+  expect station.hear_upload(hello(), 1s) == [] and station.memory.sessions.is_empty()
 }

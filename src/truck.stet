@@ -3,7 +3,7 @@
 import ./analysis { Sample }
 import ./backlog { Backlog }
 import ./ids { StationId, TripId, TruckId }
-import ./messages { Status, Upload, Visit }
+import ./messages { Status, Turn, Upload, Visit }
 
 pub const readings_per_upload = 64
 
@@ -15,6 +15,7 @@ pub type Truck {
   pub readonly finished_count: Size = 0,
   pub readonly is_driving: Bool = false,
   pub readonly resent_count: Size = 0,
+  turn: Turn? = none,
   counted: Size? = none,  // The station's last word in this visit, on how many readings it has.
   sent_count: Size = 0,   // How many of this trip's readings have been sent at least once.
 }
@@ -39,9 +40,14 @@ pub fn Truck.start_trip(edit self, trip: TripId, station: StationId) {
   if station != @station { @begin_visit(station) }
   @backlogs.push(Backlog.new(trip))
   @is_driving = true
+  @turn = none
 }
 
-pub fn Truck.come_near(edit self, station: StationId) { @begin_visit(station) }
+pub fn Truck.come_near(edit self, station: StationId) {
+  left = @station
+  @begin_visit(station)
+  @turn = Turn { from: @turn?.at, at: left, to: station, visit: @visit }
+}
 
 pub fn Truck.record(edit self, sample: Sample, ends_trip: Bool) {
   require @is_driving
@@ -66,6 +72,7 @@ pub fn Truck.upload(edit self) -> Upload {
     visit: @visit,
     trip: backlog.trip,
     receipt: backlog.receipt,
+    turn: @turn,
     final_count: @final_count(),
   }
 

@@ -59,3 +59,17 @@ test "the next trip waits until the last one is wholly confirmed" {
   expect truck.upload() == Upload { truck: TruckId(0), visit: truck.visit, trip: other_trip }
   expect truck.backlogs[1].kept.size == 1
 }
+
+test "a truck tells each station the turn that brought it there" {
+  var truck = truck_with(1)
+  truck.come_near(StationId(1))
+  expect truck.upload().turn == Turn { from: none, at: StationId(0), to: StationId(1), visit: 1 }
+
+  truck.come_near(StationId(2))
+  expect truck.upload().turn
+    == Turn { from: StationId(0), at: StationId(1), to: StationId(2), visit: 2 }
+
+  truck.record(sample, ends_trip: true)
+  truck.start_trip(other_trip, StationId(2))
+  expect truck.upload().turn is none
+}

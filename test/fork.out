@@ -18,10 +18,15 @@ Stations
   crusher       8     1
   dump          8     1
 
+Turns learned at forks
+  at    from  to       seen
+  fork  pit   crusher     2
+  fork  pit   dump        1
+
 Traffic
   radio messages     1002
     lost                0
-  backhaul messages    12
+  backhaul messages    18
     lost                0
   readings resent      40
 
