@@ -1,33 +1,143 @@
-// A station's memory, which has room for a fixed number of trip states.
+// A station's memory, which has room for a fixed number of trip states. Each is a session, for a
+// truck that's here, or a prepared copy, for one that may be coming.
+import ./analysis { TripState }
 import ./ids { TruckId }
-import ./messages { Visit }
+import ./messages { Preparation, Upload, Visit }
 import ./session { Session }
 
 // A session whose truck has been silent for this long gives up its room.
 const session_lifetime = 10s
 
+// A copy has to outlast a dead zone, but not forever, since the note that withdraws it may be lost.
+const copy_lifetime = 10m
+
+// How a prepared copy ends.
+pub table Outcome | label: Str {
+  used            | "used"
+  wrong_guess     | "wrong guess"
+  stale           | "stale on arrival"
+  evicted         | "evicted for room"
+  expired         | "expired"
+}
+
+pub data Held { preparation: Preparation, refreshed_at: Duration }
+
 pub type Memory {
   pub readonly capacity: Size,
   pub readonly sessions: Map<TruckId, Session> = Map(),
+  pub readonly copies: Map<TruckId, Held> = Map(),
   pub readonly peak: Size = 0,
+  pub readonly prepared_count: Size = 0,
+  pub readonly refused_count: Size = 0,
+  pub readonly outcomes: Map<Outcome, Size> = Map(),
 }
   // It's never overfilled, and `peak` doesn't understate how full it has been.
-  claim @sessions.size <= @peak <= @capacity
+  claim @sessions.size + @copies.size <= @peak <= @capacity
   claim every method except [session] { @capacity == old @capacity and @peak >= old @peak }
+
+  // Every copy that it has accepted is still here, or is counted under one outcome.
+  claim @prepared_count == @copies.size + @outcomes.values().sum()
 
 pub fn Memory.new(capacity: Size) -> Memory { Memory { capacity } }
 
 pub fn Memory.session(self, truck: TruckId) -> edit Session? { @sessions.get(truck) }
 
+pub fn Memory.count_of(self, outcome: Outcome) -> Int { @outcomes.get(outcome) else 0 }
+
+fn Memory.is_full(self) -> Bool { @sessions.size + @copies.size == @capacity }
+
+fn Memory.end_copy(edit self, truck: TruckId, outcome: Outcome) {
+  require @copies.has(truck)
+
+  @copies.swap_remove(truck)
+  @outcomes.get_or_insert(outcome, 0) += 1
+}
+
+// Returns the truck whose copy is for the least seen turn.
+fn Memory.weakest_copy(self) -> TruckId? {
+  claim (result is none) == @copies.is_empty()
+  claim if result is some(truck) {
+    @copies.has(truck) and every _, other in @copies {
+      @copies[truck].preparation.times_seen <= other.preparation.times_seen
+    }
+  }
+
+  @copies.keys().min_by(truck => @copies[truck].preparation.times_seen)
+}
+
 // Replaces any session that the truck has here. Returns false if there's no room.
 pub fn Memory.open_session(edit self, truck: TruckId, take session: Session) -> Bool {
+  // Only other trucks' sessions can keep a truck out. Copies can't.
   claim result == ((old @sessions).has(truck) or old @sessions.size < @capacity)
   claim result == @sessions.has(truck)
+  claim every other, _ in old @sessions { @sessions.has(other) }
 
-  if not @sessions.has(truck) and @sessions.size == @capacity { return false }
+  if not @sessions.has(truck) and @is_full() {
+    weakest = @weakest_copy() else return false
+    @end_copy(weakest, :evicted)
+  }
+
   @sessions[truck] = session
-  @peak = max(@peak, @sessions.size)
+  @peak = max(@peak, @sessions.size + @copies.size)
   true
+}
+
+// Keeps a copy, or brings the truck's copy up to date. If there's no room, it takes the place of a
+// copy for a turn that's been seen less often, or else is refused.
+pub fn Memory.hold_copy(edit self, take preparation: Preparation, now: Duration) {
+  claim identical(@sessions, old @sessions)
+  claim every truck, held in old @copies {
+    @copies.has(truck) or held.preparation.times_seen < old preparation.times_seen
+  }
+
+  claim @copies.has(old preparation.truck)
+    or (old @is_full() and every _, held in old @copies {
+      held.preparation.times_seen >= old preparation.times_seen
+    })
+
+  truck = preparation.truck
+  if edit @copies.get(truck) is some(held) {
+    held.refreshed_at = now
+    if preparation.state.count > held.preparation.state.count { held.preparation = preparation }
+    return
+  }
+
+  if @is_full() {
+    if @weakest_copy() is some(weakest)
+        and @copies[weakest].preparation.times_seen < preparation.times_seen {
+      @end_copy(weakest, :evicted)
+    } else {
+      @refused_count += 1
+      return
+    }
+  }
+
+  @copies[truck] = Held { preparation, refreshed_at: now }
+  @prepared_count += 1
+  @peak = max(@peak, @sessions.size + @copies.size)
+}
+
+pub type Found = usable(TripState) | stale | nothing
+
+// Takes out the copy for a truck that has arrived. It's usable if the truck can resend all it
+// lacks.
+pub fn Memory.take_copy(edit self, upload: Upload) -> Found {
+  claim if result is :usable(state) {
+    state.trip == upload.trip and state.count >= upload.discarded()
+  }
+
+  held = @copies.get(upload.truck) else return :nothing
+  state = held.preparation.state
+  if state.trip != upload.trip {
+    @end_copy(upload.truck, :wrong_guess)
+    :nothing
+  } else if state.count < upload.discarded() {
+    @end_copy(upload.truck, :stale)
+    :stale
+  } else {
+    @end_copy(upload.truck, :used)
+    :usable(state)
+  }
 }
 
 // Drops what's held for the truck from visits before this one.
@@ -35,8 +145,15 @@ pub fn Memory.drop_before(edit self, truck: TruckId, visit: Visit) {
   if @sessions.get(truck) is some(session) and session.visit < visit {
     @sessions.swap_remove(truck)
   }
+
+  if @copies.get(truck) is some(held) and held.preparation.visit < visit {
+    @end_copy(truck, :wrong_guess)
+  }
 }
 
 pub fn Memory.expire(edit self, now: Duration) {
   @sessions.retain((_, session) => now - session.heard_at < session_lifetime)
+  before = @copies.size
+  @copies.retain((_, held) => now - held.refreshed_at < copy_lifetime)
+  @outcomes.get_or_insert(:expired, 0) += before - @copies.size
 }

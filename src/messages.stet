@@ -34,6 +34,10 @@ pub table Source | label: Str {
 // From a station that has taken over, to the truck.
 pub data Status { visit: Visit, source: Source, counted: Size, receipt: Receipt? = none }
 
+// A copy of the state from this visit, for a station that the truck may come to next. `times_seen`
+// is how often the sender has seen that turn.
+pub data Preparation { truck: TruckId, visit: Visit, state: TripState, times_seen: Size }
+
 // From one station to another.
 pub type Note =
   | fetch(truck: TruckId, trip: TripId, reply_to: StationId)  // Asks for a saved state.
