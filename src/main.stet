@@ -9,6 +9,7 @@ import ./simulation
 data Options {
   file: cli.FileOrDash,  // a mine, in JSON
   seed: Int = 1,         // decides the readings, and which messages are lost
+  copies: Size?,         // prepare for N turns, whatever the file says
   handovers: Bool,       // also list each handover
 }
 
@@ -20,10 +21,11 @@ fn main() -> u8 {
     return io.report(2, "haul: {e}")
   }
 
-  mine = scenario.parse(bytes) catch e {
+  var mine = scenario.parse(bytes) catch e {
     return io.report(1, "haul: {system.unquoted_line(e.message)}")
   }
 
+  if options.copies is some(copies) { mine.policy.copies = copies }
   run = simulation.run(mine, options.seed)
   var text = report.summary(run)
   if options.handovers { text.add("\n{report.each_handover(run)}") }

@@ -37,3 +37,12 @@ test "a bad mine exits with 1, and a missing file with 2" with scenarios {
       == CommandResult { exit_code: 2, stderr: "haul: \"x\": no such file or folder\n" }
   })
 }
+
+test "--copies 0 turns preparation off, and leaves the trip totals as they were" with scenarios {
+  with_tool(() => {
+    stdout = run_command("fork.json --copies 0 --handovers").stdout
+    expect stdout.cut_text("Handover delays").0 == fork_report.cut_text("Handover delays").0
+    expect stdout.cut_text("Each handover").1?.count("fetched, no copy") == 6
+    expect run_command("fork.json --copies -1").exit_code == 2
+  })
+}

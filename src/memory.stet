@@ -9,7 +9,7 @@ import ./session { Session }
 const session_lifetime = 10s
 
 // A copy has to outlast a dead zone, but not forever, since the note that withdraws it may be lost.
-const copy_lifetime = 10m
+pub const copy_lifetime = 10m
 
 // How a prepared copy ends.
 pub table Outcome | label: Str {

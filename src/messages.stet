@@ -27,6 +27,8 @@ pub fn Upload.discarded(self) -> Size { @receipt?.count else 0 }
 
 // Where a station got the state with which it took over.
 pub table Source | label: Str {
+  prepared       | "prepared copy"
+  stale          | "fetched, stale copy"
   fetched        | "fetched, no copy"
   local          | "needed no copy"
 }
@@ -43,3 +45,5 @@ pub type Note =
   | fetch(truck: TruckId, trip: TripId, reply_to: StationId)  // Asks for a saved state.
   | fetched(truck: TruckId, state: TripState)
   | turned(truck: TruckId, turn: Turn)  // To the station that the truck has just left.
+  | prepare(Preparation)
+  | withdraw(truck: TruckId, before: Visit)  // Copies from earlier visits won't be needed.

@@ -1,11 +1,12 @@
 // What the command prints about a finished run.
 import unicode
 import ./ids { TripId }
+import ./memory { Outcome }
 import ./messages { Source }
 import ./simulation { Simulation }
 
 pub fn summary(run: Simulation) -> Text {
-  [trips(run), delays(run), stations(run), turns(run), traffic(run)].join("\n")
+  [trips(run), delays(run), preparations(run), stations(run), turns(run), traffic(run)].join("\n")
 }
 
 // The first `text_columns` are aligned to the left, and the rest are numbers.
@@ -107,11 +108,37 @@ pub fn each_handover(run: Simulation) -> Text {
   section("Each handover", 4, rows)
 }
 
+fn preparations(run: Simulation) -> Text {
+  prepared = run.stations.sum(station => station.memory.prepared_count)
+  used = count_of(run, :used)
+  var rows: List<List<Text>> = [
+    ["prepared", "{prepared}"],
+    [Outcome.used.label, "{used}"],
+    ["wasted", "{prepared - used}"],
+  ]
+  for outcome in Outcome.all {
+    if outcome != :used { rows.push(["  {outcome.label}", "{count_of(run, outcome)}"]) }
+  }
+
+  section("Preparations", 1, rows)
+}
+
+fn count_of(run: Simulation, outcome: Outcome) -> Int {
+  run.stations.sum(station => station.memory.count_of(outcome))
+}
+
 fn stations(run: Simulation) -> Text {
-  var rows: List<List<Text>> = [["station", "memory", "peak"]]
+  var rows: List<List<Text>> = [["station", "memory", "peak", "prepared", "wasted", "refused"]]
   for station in run.stations {
     memory = station.memory
-    rows.push([run.scenario.station_name(station.id), "{memory.capacity}", "{memory.peak}"])
+    rows.push([
+      run.scenario.station_name(station.id),
+      "{memory.capacity}",
+      "{memory.peak}",
+      "{memory.prepared_count}",
+      "{memory.prepared_count - memory.count_of(:used)}",
+      "{memory.refused_count}",
+    ])
   }
 
   section("Stations", 1, rows)

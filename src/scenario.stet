@@ -73,7 +73,7 @@ pub fn parse(bytes: [u8]) -> Scenario {
     gaps,
     radio: file.radio,
     backhaul: file.backhaul,
-    policy: Policy { save_every: file.save_every },
+    policy: Policy { save_every: file.save_every, copies: file.copies },
     save_time: Duration.from_ms(file.save_ms),
   }
 }

@@ -24,6 +24,7 @@ pub data MineFile is Json {
   gaps: List<GapEntry> = [],
   radio: Link = Link {},
   backhaul: Link = Link {},
+  copies: Size = 2,
   save_every: SaveEvery = 10,
   save_ms: Milliseconds = 50,
 }

@@ -1,27 +1,39 @@
 // A station's work on one truck's trip, during one visit.
 import ./analysis { TripState }
 import ./messages { Source, Upload, Visit }
+import ./turns { Exit }
 
 pub type Session {
   pub readonly visit: Visit,
   pub readonly source: Source,
   pub readonly state: TripState,
+  pub readonly guesses: List<Exit>,  // Fixed, so that the same copies are kept up to date.
   pub readonly heard_at: Duration,
   pub readonly final_count: Size? = none,
-  discarded: Size,     // The truck can no longer send readings below this number.
-  saving_count: Size,  // The readings below this number are saved, or are being saved.
+  discarded: Size,             // The truck can no longer send readings below this number.
+  copied_count: Size? = none,  // How many readings the latest copies had.
+  saving_count: Size,          // The readings below this number are saved, or are being saved.
 }
 
 pub fn Session.new(
   upload: Upload,
   take state: TripState,
   source: Source,
+  guesses: List<Exit>,
   now: Duration,
 ) -> Session {
   require state.trip == upload.trip
 
   discarded = upload.discarded()
-  Session { visit: upload.visit, source, state, heard_at: now, discarded, saving_count: discarded }
+  Session {
+    visit: upload.visit,
+    source,
+    state,
+    guesses,
+    heard_at: now,
+    discarded,
+    saving_count: discarded,
+  }
 }
 
 // Whether the state lacks readings that the truck has discarded, so that no resend can mend it.
@@ -46,5 +58,13 @@ pub fn Session.start_save(edit self, save_every: Size) -> TripState? {
   unsaved = @state.count - @saving_count
   if unsaved <= 0 or (unsaved < save_every and @final_count != @state.count) { return none }
   @saving_count = @state.count
+  @state
+}
+
+// Returns the state to send ahead, on taking over, and whenever a receipt is about to let the truck
+// discard readings that the copies lack.
+pub fn Session.start_copy(edit self, confirming: Size) -> TripState? {
+  if @copied_count is some(copied) and copied >= min(confirming, @state.count) { return none }
+  @copied_count = @state.count
   @state
 }

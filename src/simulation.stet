@@ -4,6 +4,7 @@ import ./agenda { Agenda }
 import ./analysis { TripState }
 import ./drive { Drive }
 import ./ids { StationId, TripId, TruckId }
+import ./memory { copy_lifetime }
 import ./messages { Note, Source, Status, Upload }
 import ./network { Channel, Gaps }
 import ./scenario { Gap, Scenario }
@@ -96,7 +97,12 @@ pub fn run(scenario: Scenario, seed: Int) -> Simulation {
 
 // Handles the next event. Returns false if there are no more.
 pub fn Simulation.step(edit self) -> Bool {
-  event = @agenda.advance() else return false
+  event = @agenda.advance() else {
+    // Nothing more will come for a copy that's still held.
+    for edit station in @stations { station.expire(@agenda.now + copy_lifetime) }
+    return false
+  }
+
   now = @agenda.now
   match event {
     :gap_begins(gap) => @gaps.begin(gap)

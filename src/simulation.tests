@@ -1,3 +1,4 @@
+import ./memory { Outcome }
 import ./model { plain_totals, steps_of }
 import ./scenario
 
@@ -71,3 +72,48 @@ test "a truck drives its trips by start time, one at a time, wherever they begin
 }
 
 test "a mine with no trips has nothing to do" { expect checked_run(mine([])).handovers == [] }
+
+// A prepared copy needs only the round trip by radio.
+const prepared: Takeover? = Takeover { source: :prepared, delay: 20ms }
+
+// One truck takes these routes, far apart in time.
+fn in_turn(routes: [Str]) -> List<Text> {
+  List.filled_by(routes.size, at => trip(routes[at], at * 1000))
+}
+
+fn Simulation.outcomes(self, outcome: Outcome) -> List<Int> {
+  @stations.map(station => station.memory.count_of(outcome))
+}
+
+test "once a route has been seen, copies are waiting along it" {
+  simulation = checked_run(mine(in_turn(["pit fork crusher", "pit fork crusher"])))
+  expect simulation.takeovers() == [fetched, fetched, prepared, prepared]
+  expect simulation.outcomes(:used) == [0, 1, 1, 0]
+}
+
+test "with one copy, a truck on the rarer turn fetches, and the wrong guess is withdrawn" {
+  routes = [
+    "pit fork dump", "pit fork crusher", "pit fork crusher", "pit fork crusher", "pit fork dump",
+  ]
+  simulation = checked_run(mine(in_turn(routes), `, "copies": 1`))
+  expect simulation.takeovers()[6..] == [prepared, prepared, prepared, fetched]
+  expect simulation.outcomes(:wrong_guess) == [0, 0, 1, 2]
+}
+
+test "with two copies, either turn is ready, and one copy is wasted each time" {
+  routes = ["pit fork dump", "pit fork crusher", "pit fork crusher", "pit fork dump"]
+  simulation = checked_run(mine(in_turn(routes)))
+  expect simulation.takeovers()[4..] == [prepared, prepared, prepared, prepared]
+  expect simulation.outcomes(:wrong_guess) == [0, 0, 1, 2]
+}
+
+test "a trip that stops short withdraws its copies" {
+  simulation = checked_run(mine(in_turn(["pit fork crusher", "pit fork"])))
+  expect simulation.outcomes(:wrong_guess) == [0, 0, 1, 0]
+}
+
+test "a copy that the truck never reaches by radio expires" {
+  gap = `, "gaps": [{"station": "crusher", "from": 1000, "until": 2000}]`
+  simulation = checked_run(mine(in_turn(["pit fork crusher", "pit fork crusher"]), gap))
+  expect simulation.outcomes(:expired) == [0, 0, 1, 0]
+}

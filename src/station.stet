@@ -4,7 +4,7 @@ import ./analysis { TripState }
 import ./disk { Disk }
 import ./ids { StationId, TruckId }
 import ./memory { Memory }
-import ./messages { Note, Source, Status, Turn, Upload, Visit }
+import ./messages { Note, Preparation, Source, Status, Turn, Upload, Visit }
 import ./session { Session }
 import ./turns { Turns }
 
@@ -12,7 +12,10 @@ import ./turns { Turns }
 // radio so poor that each session expires first.
 pub type SaveEvery = Int where 1 <= it <= 60
 
-pub data Policy { save_every: SaveEvery = 10 }
+pub data Policy {
+  save_every: SaveEvery = 10,  // Readings between saves.
+  copies: Size = 2,            // How many turns to prepare for.
+}
 
 pub type Action =
   | reply(TruckId, Status)
@@ -77,9 +80,23 @@ fn Station.feed_session(edit self, upload: Upload, now: Duration) -> List<Action
 }
 
 fn Station.open_session(edit self, upload: Upload, now: Duration) {
-  state = @disk.states.get(upload.trip) else TripState.new(upload.trip)
-  source: Source = if state.count >= upload.discarded() { :local } else { :fetched }
-  _ = @memory.open_session(upload.truck, Session.new(upload, state, source, now))
+  (state, source) = @starting_state(upload)
+
+  // A trip that has ended only has to be drained, so it isn't worth preparing for.
+  copies = if upload.final_count is none { @policy.copies } else { 0 }
+  guesses = @turns.likeliest(upload.turn?.at, copies)
+  _ = @memory.open_session(upload.truck, Session.new(upload, state, source, guesses, now))
+}
+
+// The state that's returned is behind the truck if the source says that it has to be fetched.
+fn Station.starting_state(edit self, upload: Upload) -> (TripState, Source) {
+  own = @disk.states.get(upload.trip) else TripState.new(upload.trip)
+  match @memory.take_copy(upload) {
+    :usable(state) => (state, :prepared)
+    :stale | :nothing if own.count >= upload.discarded() => (own, :local)
+    :stale => (own, :stale)
+    :nothing => (own, :fetched)
+  }
 }
 
 pub fn Station.hear_note(edit self, note: Note, now: Duration) -> List<Action> {
@@ -94,21 +111,33 @@ pub fn Station.hear_note(edit self, note: Note, now: Duration) -> List<Action> {
       if session.catch_up(state) { @serve(truck) } else { [] }
     }
     :turned(truck, turn) => @see_off(truck, turn)
+    :prepare(preparation) => {
+      if @move_on(preparation.truck, preparation.visit) { @memory.hold_copy(preparation, now) }
+      []
+    }
+    :withdraw(truck, before) => {
+      _ = @move_on(truck, before)
+      []
+    }
   }
 }
 
-// Frees the room of a truck that has left, and learns from the way it went.
+// Frees the room of a truck that has left, learns from the way it went, and withdraws the wrong
+// guesses. The session may have expired, so it tells every station that could have had a copy.
 fn Station.see_off(edit self, truck: TruckId, turn: Turn) -> List<Action> {
   if @counted_turns.get(truck) is some(counted) and counted >= turn.visit { return [] }
   @counted_turns[truck] = turn.visit
   @turns.observe(turn.from, turn.to)
-  @move_on(truck, turn.visit)
-  []
+  _ = @move_on(truck, turn.visit)
+  if @policy.copies == 0 { return [] }
+  not_taken = @turns.exits_after(turn.from).filter(exit => exit.to != turn.to)
+  not_taken.map(exit => :tell(exit.to, :withdraw(truck, turn.visit)))
 }
 
-fn Station.move_on(edit self, truck: TruckId, visit: Visit) {
-  _ = @note_visit(truck, visit)
+// Like `note_visit`, for a visit to another station, which ends the use of all that's older here.
+fn Station.move_on(edit self, truck: TruckId, visit: Visit) -> Bool {
   @memory.drop_before(truck, visit)
+  @note_visit(truck, visit)
 }
 
 pub fn Station.finish_write(edit self, truck: TruckId, state: TripState) -> List<Action> {
@@ -118,22 +147,25 @@ pub fn Station.finish_write(edit self, truck: TruckId, state: TripState) -> List
   @serve(truck)
 }
 
-// Tells the truck how far its session has got, starts a save if one is due, and ends the session
-// once the whole trip is saved.
+// Tells the truck how far its session has got, and saves and copies the state when that's due. Once
+// the whole trip is saved, it ends the session.
 fn Station.serve(edit self, truck: TruckId) -> List<Action> {
   edit session = @memory.session(truck) else panic("only a truck with a session is served")
+  visit = session.visit
   receipt = @disk.receipt(session.state.trip)
-  status = Status {
-    visit: session.visit,
-    source: session.source,
-    counted: session.state.count,
-    receipt,
-  }
-
+  status = Status { visit, source: session.source, counted: session.state.count, receipt }
   var actions: List<Action> = [:reply(truck, status)]
   if receipt is some(saved) and session.final_count == saved.count {
-    @memory.drop_before(truck, status.visit + 1)
+    for guess in session.guesses { actions.push(:tell(guess.to, :withdraw(truck, visit + 1))) }
+    @memory.drop_before(truck, visit + 1)
     return actions
+  }
+
+  if session.start_copy(confirming: receipt?.count else 0) is some(state) {
+    for guess in session.guesses {
+      preparation = Preparation { truck, visit, state, times_seen: guess.times_seen }
+      actions.push(:tell(guess.to, :prepare(preparation)))
+    }
   }
 
   if session.start_save(@policy.save_every) is some(state) { actions.push(:write(truck, state)) }

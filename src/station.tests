@@ -91,3 +91,47 @@ test "news of a turn frees the truck's room, and is counted once however often i
   expect station.turns.exits_after(behind) == [Exit { to: ahead, times_seen: 1 }]
   expect station.hear_upload(hello(), 1s) == [] and station.memory.sessions.is_empty()
 }
+
+fn prepare(count: Size, visit: Visit = 1, times_seen: Size = 1) -> Note {
+  :prepare(Preparation { truck, visit, state: state_with(count), times_seen })
+}
+
+test "a state goes ahead on taking over, and again with each receipt" {
+  var station = new_station()
+  _ = station.hear_note(
+    :turned(other_truck, Turn { from: none, at: here, to: ahead, visit: 1 }),
+    0s,
+  )
+  expect station.hear_upload(hello(), 0s) == [reply(1, :local, 0), :tell(ahead, prepare(0))]
+  expect station.hear_upload(Upload { ..hello(), readings: readings(0, 10) }, 1s)
+    == [reply(1, :local, 10), :write(truck, state_with(10))]
+  expect station.finish_write(truck, state_with(10))[1..] == [:tell(ahead, prepare(10))]
+}
+
+test "a copy takes over at once, unless the truck has discarded a reading that it lacks" {
+  var station = new_station()
+  _ = station.hear_note(prepare(20), 0s)
+  var other = copy station
+  expect station.hear_upload(arrival(20), 1s) == [reply(2, :prepared, 20)]
+  expect other.hear_upload(arrival(21), 1s) == [:tell(behind, :fetch(truck, trip, here))]
+  expect other.hear_note(:fetched(truck, state_with(21)), 1s) == [reply(2, :stale, 21)]
+}
+
+test "a copy that comes after its withdrawal, or after the truck, isn't kept" {
+  var station = new_station()
+  _ = if each(true, false) {
+    station.hear_note(:withdraw(truck, 2), 0s)
+  } else {
+    station.hear_upload(arrival(20), 0s)
+  }
+
+  _ = station.hear_note(prepare(20), 0s)
+  expect station.memory.prepared_count == 0
+}
+
+test "a late withdrawal leaves a newer copy alone" {
+  var station = new_station()
+  _ = station.hear_note(prepare(20, visit: 2), 0s)
+  _ = station.hear_note(:withdraw(truck, 2), 0s)
+  expect station.memory.copies.has(truck)
+}
