@@ -18,6 +18,7 @@ pub table Outcome | label: Str {
   stale           | "stale on arrival"
   evicted         | "evicted for room"
   expired         | "expired"
+  lost_power      | "lost in an outage"
 }
 
 pub data Held { preparation: Preparation, refreshed_at: Duration }
@@ -156,4 +157,10 @@ pub fn Memory.expire(edit self, now: Duration) {
   before = @copies.size
   @copies.retain((_, held) => now - held.refreshed_at < copy_lifetime)
   @outcomes.get_or_insert(:expired, 0) += before - @copies.size
+}
+
+pub fn Memory.lose_power(edit self) {
+  @outcomes.get_or_insert(:lost_power, 0) += @copies.size
+  @copies.clear()
+  @sessions.clear()
 }

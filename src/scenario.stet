@@ -1,4 +1,4 @@
-// A mine's stations, trips and radio gaps, with every name checked and turned into an id.
+// A mine's stations, trips, gaps and outages, with every name checked and turned into an id.
 import json
 import ./ids { StationId, TripId, TruckId }
 import ./scenario_file {
@@ -19,11 +19,14 @@ pub data Trip {
 
 pub data Gap { from: Duration, until: Duration, station: StationId?, truck: TruckId? }
 
+pub data Outage { station: StationId, from: Duration, until: Duration }
+
 pub data Scenario {
   stations: List<StationEntry>,
   truck_names: List<Text>,
   trips: List<Trip>,
   gaps: List<Gap>,
+  outages: List<Outage>,
   radio: Link,
   backhaul: Link,
   policy: Policy,
@@ -66,11 +69,21 @@ pub fn parse(bytes: [u8]) -> Scenario {
     })
   }
 
+  var outages = List<Outage>()
+  for at, entry in file.outages {
+    outages.push(Outage {
+      station: look_up(stations, entry.station, "outages[{at}]", "station"),
+      from: Duration.from_seconds(entry.from),
+      until: Duration.from_seconds(entry.until),
+    })
+  }
+
   Scenario {
     stations: file.stations,
     truck_names: trucks.keys(),
     trips,
     gaps,
+    outages,
     radio: file.radio,
     backhaul: file.backhaul,
     policy: Policy { save_every: file.save_every, copies: file.copies },

@@ -6,6 +6,7 @@ const mine = `
       {"from": "fork", "to": "dump", "metres": 300}
     ],
     "trips": [{"truck": "T1", "route": ["dump", "fork", "pit"], "start": 5}],
+    "outages": [{"station": "fork", "from": 30, "until": 40}],
     "gaps": [{"truck":"T1", "from": 10, "until": 20}]
   }
   `
@@ -37,6 +38,8 @@ test "names have to refer to one thing each" {
     == "roads[1]: there's already a road from fork to pit"
   expect refusal(`"fork", "pit"]`, `"pit"]`) == "trips[0]: there's no road from dump to pit"
   expect refusal(`"truck":"T1"`, `"truck":"T2"`) == "gaps[0]: there's no truck named T2"
+  expect refusal(`"station": "fork"`, `"station": "mill"`)
+    == "outages[0]: there's no station named mill"
 }
 
 test "values have to make sense" {

@@ -22,6 +22,7 @@ pub data MineFile is Json {
   roads: List<RoadEntry>,
   trips: List<TripEntry>,
   gaps: List<GapEntry> = [],
+  outages: List<OutageEntry> = [],
   radio: Link = Link {},
   backhaul: Link = Link {},
   copies: Size = 2,
@@ -57,4 +58,8 @@ pub data Link {
 
 // A time with no radio. Without a station it's at every station, and likewise for a truck.
 pub data GapEntry { from: Seconds, until: Seconds, station: Name? = none, truck: Name? = none }
+  where from < until, "from must be before until"
+
+// A time when a station has no power.
+pub data OutageEntry { station: Name, from: Seconds, until: Seconds }
   where from < until, "from must be before until"

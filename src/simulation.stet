@@ -14,11 +14,13 @@ import ./truck { Truck }
 type Event =
   | gap_begins(Gap)
   | gap_ends(Gap)
+  | outage_begins(StationId)
+  | outage_ends(StationId)
   | tick(TruckId)
   | upload(StationId, Upload)
   | status(TruckId, Status)
   | note(StationId, Note)
-  | written(StationId, TruckId, TripState)
+  | written(StationId, cuts_before: Size, TruckId, TripState)
 
 // A truck has come near another station. The delay lasts until it hears that station take over.
 pub data Handover {
@@ -40,6 +42,9 @@ pub type Vehicle {
   open_handover: Size? = none,  // An index into `handovers`.
 }
 
+// Outages may overlap, so both their beginnings and their ends are counted.
+type Power { cuts: Size = 0, restorations: Size = 0 }
+
 pub type Simulation {
   pub readonly scenario: Scenario,
   pub readonly stations: List<Station>,
@@ -48,6 +53,7 @@ pub type Simulation {
   pub readonly radio: Channel,
   pub readonly backhaul: Channel,
   seed: Int,
+  power: List<Power>,
   gaps: Gaps = Gaps.new(),
   agenda: Agenda<Event> = Agenda.new(),
 }
@@ -64,11 +70,17 @@ pub fn Simulation.new(scenario: Scenario, seed: Int) -> Simulation {
     radio: Channel.new(scenario.radio, random.stream(seed, -1)),
     backhaul: Channel.new(scenario.backhaul, random.stream(seed, -2)),
     seed,
+    power: List.filled(scenario.stations.size, Power {}),
   }
 
   for gap in scenario.gaps {
     simulation.agenda.add(gap.from, :gap_begins(gap))
     simulation.agenda.add(gap.until, :gap_ends(gap))
+  }
+
+  for outage in scenario.outages {
+    simulation.agenda.add(outage.from, :outage_begins(outage.station))
+    simulation.agenda.add(outage.until, :outage_ends(outage.station))
   }
 
   for at in 0..simulation.vehicles.size { simulation.agenda.add(0s, :tick(TruckId(at))) }
@@ -107,11 +119,20 @@ pub fn Simulation.step(edit self) -> Bool {
   match event {
     :gap_begins(gap) => @gaps.begin(gap)
     :gap_ends(gap) => @gaps.end(gap)
+    :outage_begins(id) => {
+      @power[Int(id)].cuts += 1
+      @stations[Int(id)].lose_power()
+    }
+    :outage_ends(id) => @power[Int(id)].restorations += 1
     :tick(truck) => @tick(truck)
     :status(truck, status) => @deliver_status(truck, status)
     :upload(id, upload) => @act(id, station => station.hear_upload(upload, now))
     :note(id, note) => @act(id, station => station.hear_note(note, now))
-    :written(id, truck, state) => @act(id, station => station.finish_write(truck, state))
+
+    // A write is lost if the power was cut while it was under way.
+    :written(id, cuts_before, truck, state) => if @power[Int(id)].cuts == cuts_before {
+      @act(id, station => station.finish_write(truck, state))
+    }
   }
 
   true
@@ -164,10 +185,17 @@ fn Simulation.start_due_trip(edit self, id: TruckId) {
   vehicle.trips_to_come.pop_front()
 }
 
+fn Simulation.has_power(self, station: StationId) -> Bool {
+  @power[Int(station)].cuts == @power[Int(station)].restorations
+}
+
 // This is asked as a message is sent, so one that's under way may arrive after the truck has left.
 fn Simulation.in_contact(self, station: StationId, truck: TruckId) -> Bool {
   vehicle = @vehicles[Int(truck)]
-  vehicle.truck.station == station and vehicle.has_radio and not @gaps.separate(station, truck)
+  vehicle.truck.station == station
+    and vehicle.has_radio
+    and @has_power(station)
+    and not @gaps.separate(station, truck)
 }
 
 fn Simulation.send_upload(edit self, id: TruckId) {
@@ -189,13 +217,16 @@ fn Simulation.deliver_status(edit self, id: TruckId, status: Status) {
 
 // Gives a station an event, and carries out what it decides.
 fn Simulation.act(edit self, id: StationId, decide: fn(edit Station) -> List<Action>) {
+  if not @has_power(id) { return }
   for action in decide(edit @stations[Int(id)]) {
     match action {
       :reply(truck, status) => if @in_contact(id, truck) {
         for delay in @radio.send() { @agenda.add(delay, :status(truck, status)) }
       }
       :tell(to, note) => for delay in @backhaul.send() { @agenda.add(delay, :note(to, note)) }
-      :write(truck, state) => @agenda.add(@scenario.save_time, :written(id, truck, state))
+      :write(truck, state) => {
+        @agenda.add(@scenario.save_time, :written(id, @power[Int(id)].cuts, truck, state))
+      }
     }
   }
 }

@@ -117,3 +117,38 @@ test "a copy that the truck never reaches by radio expires" {
   simulation = checked_run(mine(in_turn(["pit fork crusher", "pit fork crusher"]), gap))
   expect simulation.outcomes(:expired) == [0, 0, 1, 0]
 }
+
+test "a power cut at any second, of any station on the route, loses no reading" {
+  station = each("pit", "fork", "crusher")
+  from = 1000 + each(0..125)
+  outage = "\{\"station\": \"{station}\", \"from\": {from}, \"until\": {from + 1}}"
+
+  // Slow saves make sure that some cuts come in the middle of one.
+  more = ", \"save_ms\": 2500, \"outages\": [{outage}]"
+  _ = checked_run(mine(in_turn(["pit fork crusher", "pit fork crusher"]), more))
+}
+
+test "a save that's cut short never reaches the disk" {
+  more = `, "save_ms": 5000, "outages": [{"station": "pit", "from": 22, "until": 23}]`
+  gap = `, "gaps": [{"station": "pit", "from": 22, "until": 99}]`
+  simulation = checked_run(mine([trip("pit fork")], more + gap))
+  expect simulation.stations[0].disk.receipt(TripId(0))?.count == 10
+}
+
+test "a truck waits for the station that has its saved state to come back" {
+  outage = `, "outages": [{"station": "pit", "from": 30, "until": 500}]`
+  simulation = checked_run(mine([trip("pit fork crusher")], outage))
+  expect simulation.takeovers() == [none, Takeover { source: :fetched, delay: 409420ms }]
+}
+
+test "a prepared copy carries the trip past an outage of the station behind" {
+  outage = `, "outages": [{"station": "pit", "from": 1030, "until": 5000}]`
+  simulation = checked_run(mine(in_turn(["pit fork", "pit fork"]), outage))
+  expect simulation.takeovers()[1] == prepared
+}
+
+test "a copy that's lost with the power is reported" {
+  outage = `, "outages": [{"station": "fork", "from": 1025, "until": 1026}]`
+  simulation = checked_run(mine(in_turn(["pit fork", "pit fork"]), outage))
+  expect simulation.outcomes(:lost_power) == [0, 1, 0, 0]
+}

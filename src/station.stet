@@ -44,6 +44,12 @@ pub fn Station.expire(edit self, now: Duration) {
   @memory.expire(now)
 }
 
+// Only the disk and the turns that were counted survive.
+pub fn Station.lose_power(edit self) {
+  @memory.lose_power()
+  @newest_visits.clear()
+}
+
 // Notes that the truck has reached this visit. Returns false if it's known to have begun a later
 // one.
 fn Station.note_visit(edit self, truck: TruckId, visit: Visit) -> Bool {

@@ -14,13 +14,14 @@ Handover delays
   missed                   0          -       -         -
 
 Preparations
-  prepared            4
-  used                3
-  wasted              1
-    wrong guess       1
-    stale on arrival  0
-    evicted for room  0
-    expired           0
+  prepared             4
+  used                 3
+  wasted               1
+    wrong guess        1
+    stale on arrival   0
+    evicted for room   0
+    expired            0
+    lost in an outage  0
 
 Stations
   station  memory  peak  prepared  wasted  refused
