@@ -1,5 +1,6 @@
+import ./audit { checked_run }
 import ./memory { Outcome }
-import ./model { plain_totals, steps_of }
+import ./random_mine { random_mine }
 import ./scenario
 
 // A pit and a fork that leads to a crusher and a dump. At 36 km/h each road takes a minute, so a
@@ -23,19 +24,6 @@ fn mine(trips: [Text], more: Str = "") -> Scenario {
 fn trip(route: Str, start: Int = 0, truck: Str = "T1") -> Text {
   stops = route.words().map(name => "\"{name}\"").join(", ")
   "\{\"truck\": \"{truck}\", \"route\": [{stops}], \"start\": {start}, \"speed_kmh\": 36, \"load_tonnes\": 200}"
-}
-
-// Runs a scenario, and expects each trip's saved totals to be those of all its readings.
-fn checked_run(plan: Scenario) -> Simulation {
-  simulation = run(plan, seed: 1)
-  states = simulation.saved_trips()
-  expect states.size == plan.trips.size
-  for at, state in states {
-    samples = steps_of(TripId(at), plan.trips[at], seed: 1).map(step => step.sample)
-    expect state.count == samples.size and state.totals == plain_totals(samples)
-  }
-
-  simulation
 }
 
 fn Simulation.takeovers(self) -> List<Takeover?> { @handovers.map(handover => handover.takeover) }
@@ -151,4 +139,21 @@ test "a copy that's lost with the power is reported" {
   outage = `, "outages": [{"station": "fork", "from": 1025, "until": 1026}]`
   simulation = checked_run(mine(in_turn(["pit fork", "pit fork"]), outage))
   expect simulation.outcomes(:lost_power) == [0, 1, 0, 0]
+}
+
+test "the rules hold in any mine, however bad its network" (seed: u32) {
+  set_time_limit(120s)
+  _ = checked_run(random_mine(seed), seed)
+}
+
+test "random mines reach every way to take over, and every way for a copy to end" {
+  set_time_limit(120s)
+  var sources = Set<Source>(), outcomes = Set<Outcome>()
+  for seed in 0..100 {
+    simulation = checked_run(random_mine(seed), seed)
+    sources.extend(simulation.handovers.filter_map(handover => handover.takeover?.source))
+    outcomes.extend(Outcome.all.filter(outcome => simulation.outcomes(outcome).sum() > 0))
+  }
+
+  expect sources == Set.of(Source.all) and outcomes == Set.of(Outcome.all)
 }

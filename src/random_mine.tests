@@ -1,0 +1,88 @@
+// Small, crowded mines, with faults that range from none to the worst that a file may ask for.
+import json
+import random { Rng }
+import ./scenario { Scenario }
+import ./scenario_file {
+  DeadZone, GapEntry, Link, MineFile, Name, OutageEntry, RoadEntry, StationEntry, TripEntry,
+}
+
+const names: List<Text> = ["a", "b", "c", "d", "e"]
+
+// A triangle and a square that share a side, so that two stations often prepare the same third one.
+const road_ends: List<(Text, Text)> = [
+  ("a", "b"),
+  ("b", "c"),
+  ("c", "a"),
+  ("c", "d"),
+  ("d", "e"),
+  ("e", "b"),
+]
+
+fn pick<T: Copy>(edit rng: Rng, choices: [T]) -> T { choices[rng.below(choices.size)] }
+
+pub fn random_mine(seed: Int) -> Scenario {
+  var rng = random.new(seed)
+  trips = List.filled_by(rng.between(1, 12), _ => random_trip(edit rng))
+  file = MineFile {
+    stations: names.map(name => StationEntry { name, memory: rng.between(1, 3) }),
+    roads: road_ends.map(((from, to)) => random_road(edit rng, from, to)),
+    trips,
+    gaps: List.filled_by(rng.below(4), _ => random_gap(edit rng, trips)),
+    outages: List.filled_by(rng.below(5), _ => random_outage(edit rng)),
+    radio: random_link(edit rng),
+    backhaul: random_link(edit rng),
+    copies: rng.below(4),
+    save_every: pick(edit rng, [1, 3, 10, 60]),
+    save_ms: pick(edit rng, [0, 50, 50, 3000, 60_000]),
+  }
+
+  scenario.parse(json.encode(file)) catch e { panic("{e.message}") }
+}
+
+fn random_road(edit rng: Rng, from: Text, to: Text) -> RoadEntry {
+  metres = pick(edit rng, [1, 50, 200, 400])
+  zone = DeadZone { from_metres: rng.below(metres), to_metres: metres }
+  RoadEntry { from, to, metres, dead_zones: if rng.chance(0.2) { [zone] } else { [] } }
+}
+
+fn random_trip(edit rng: Rng) -> TripEntry {
+  var route: List<Name> = [pick(edit rng, names[..2])]
+  for _ in 0..rng.between(1, 5) {
+    here = route[route.size - 1]
+    touching = road_ends.filter(((from, to)) => here == from or here == to)
+    (from, to) = pick(edit rng, touching)
+    route.push(if here == from { to } else { from })
+  }
+
+  TripEntry {
+    truck: "T{rng.below(4)}",
+    route,
+    start: rng.below(200),
+    load_tonnes: pick(edit rng, [0, 220, 5000]),
+    speed_kmh: rng.between(20, 60),
+  }
+}
+
+fn random_gap(edit rng: Rng, trips: [TripEntry]) -> GapEntry {
+  from = rng.below(300)
+  GapEntry {
+    from,
+    until: from + rng.between(1, 200),
+    station: if rng.chance(0.5) { pick(edit rng, names) } else { none },
+    truck: if rng.chance(0.5) { pick(edit rng, trips).truck } else { none },
+  }
+}
+
+fn random_outage(edit rng: Rng) -> OutageEntry {
+  from = rng.below(300)
+  OutageEntry { station: pick(edit rng, names), from, until: from + pick(edit rng, [1, 5, 100]) }
+}
+
+fn random_link(edit rng: Rng) -> Link {
+  Link {
+    delay_ms: pick(edit rng, [0, 20, 20, 500, 500, 60_000]),
+    jitter_ms: pick(edit rng, [0, 10, 10, 3000, 3000, 60_000]),
+    loss_percent: pick(edit rng, [0, 0, 10, 50, 90]),
+    repeat_percent: pick(edit rng, [0, 20, 90]),
+  }
+}
