@@ -58,7 +58,7 @@ pub fn Drive.advance(edit self) -> Step {
 // their pressure rises with it.
 fn Drive.sense(edit self, metres: Int) -> Sample {
   load_kg = @trip.load_tonnes * (1000 + @noise.between(-20, 20))
-  settles_at = cold_celsius + F64((@trip.load_tonnes + 100) * @trip.speed_kmh).sqrt() * 0.65
+  settles_at = cold_celsius + F64((@trip.load_tonnes + 100) * @trip.speed_kmh).sqrt() * 0.53
   @tire_celsius += (settles_at - @tire_celsius) / 240.0 + (@noise.float() - 0.5) * 0.4
   kpa = cold_kpa * (@tire_celsius + 273.0) / (cold_celsius + 273.0)
   Sample {

@@ -1,5 +1,6 @@
 // These tests run the real main on a simulated machine.
 import server/scenarios { CommandResult, run_command }
+import ./audit { checked_run }
 
 const fork_mine: Str = embed "../examples/fork.json"
 const fork_report: Str = embed "../test/fork.out"
@@ -45,4 +46,13 @@ test "--copies 0 turns preparation off, and leaves the trip totals as they were"
     expect stdout.cut_text("Each handover").1?.count("fetched, no copy") == 6
     expect run_command("fork.json --copies -1").exit_code == 2
   })
+}
+
+const pilbara_mine: Str = embed "../examples/pilbara.json"
+
+test "the larger example keeps the rules, and has the same totals with or without copies" {
+  var mine = scenario.parse(pilbara_mine)
+  with_copies = checked_run(mine).saved_trips()
+  mine.policy.copies = 0
+  expect checked_run(mine).saved_trips() == with_copies
 }

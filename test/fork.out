@@ -1,8 +1,8 @@
 Trips
   trip  truck  from  to       readings  metres  tonne-km  max °C  min kPa  hot s
-  1     T1     pit   crusher       144    1200     240.2      66      689      0
-  2     T2     pit   crusher       144    1200     263.6      67      690      0
-  3     T3     pit   dump          180    1500     270.1      71      689      0
+  1     T1     pit   crusher       144    1200     240.2      61      689      0
+  2     T2     pit   crusher       144    1200     263.6      61      690      0
+  3     T3     pit   dump          180    1500     270.1      65      688      0
   all                              468    3900     773.9
 
 Handover delays
