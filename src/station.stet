@@ -32,6 +32,12 @@ pub type Station {
   counted_turns: Map<TruckId, Visit> = Map(),  // Each truck's latest, since notes may be repeated.
   expired_at: Duration = 0s,
 }
+  // Nothing that happens to a station, even a power cut, takes back what a receipt has promised.
+  claim every method {
+    every trip, saved in old @disk.states {
+      @disk.states.get(trip) is some(later) and later.count >= saved.count
+    }
+  }
 
 pub fn Station.new(id: StationId, capacity: Size, policy: Policy) -> Station {
   Station { id, memory: Memory.new(capacity), disk: Disk.new(id), policy }
@@ -59,6 +65,9 @@ fn Station.note_visit(edit self, truck: TruckId, visit: Visit) -> Bool {
 }
 
 pub fn Station.hear_upload(edit self, upload: Upload, now: Duration) -> List<Action> {
+  // Only `finish_write` saves, so hearing readings isn't enough to earn a receipt for them.
+  claim identical(@disk, old @disk)
+
   @expire(now)
   truck = upload.truck
   if not @note_visit(truck, upload.visit) { return [] }
@@ -106,6 +115,8 @@ fn Station.starting_state(edit self, upload: Upload) -> (TripState, Source) {
 }
 
 pub fn Station.hear_note(edit self, note: Note, now: Duration) -> List<Action> {
+  claim identical(@disk, old @disk)
+
   @expire(now)
   match note {
     :fetch(truck, trip, reply_to) => {

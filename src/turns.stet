@@ -11,7 +11,17 @@ pub fn Turns.new() -> Turns { Turns {} }
 
 pub fn Turns.exits_after(self, from: StationId?) -> List<Exit> { @exits.get(from) else [] }
 
+spec fn Turns.times_seen(self, from: StationId?, to: StationId) -> Int {
+  (@exits.get(from) else []).sum(exit => if exit.to == to { exit.times_seen } else { 0 })
+}
+
 pub fn Turns.observe(edit self, from: StationId?, to: StationId) {
+  claim every way_in: StationId?, way_out: StationId {
+    @times_seen(way_in, way_out)
+      == (old self).times_seen(way_in, way_out)
+        + if way_in == from and way_out == to { 1 } else { 0 }
+  }
+
   edit exits = @exits.get_or_insert(from, [])
   if edit exits.first_where(exit => exit.to == to) is some(exit) {
     exit.times_seen += 1
