@@ -17,3 +17,23 @@
    being served.
 5. Once the gaps and outages end, every trip finishes, however wrong the guesses were.
 6. Every preparation is reported, as used or as wasted.
+
+## Other rules that a user would notice
+- A truck is near the station behind it for the first half of a road, and the one ahead after that.
+- A road takes a whole number of seconds, and at least two. A station is never inside a dead zone.
+- A truck drives its trips in order of `start`, and one that's due waits for the last to end. If it
+  begins at another station, the truck is moved there, with no handover.
+- A truck uploads one trip at a time, oldest first, and at most 64 readings in a message. It tries
+  again each second, and stays in radio contact after it parks until everything is confirmed.
+- Stations start out knowing no turns, and prepare only for those that they've seen. A tie goes to
+  the turn that was seen first. Counts never fade, and they survive an outage.
+- News of a turn and withdrawals of copies aren't resent. If one is lost, the turn isn't counted or
+  the copy lingers.
+- When memory is full, an arriving truck pushes out the copy whose turn was seen the fewest times. If
+  memory holds only sessions, the truck keeps its readings and waits.
+- A session ends after 10 seconds of silence, and a copy expires 10 minutes after its last refresh.
+  Copies that are left when the run ends count as expired.
+- A copy counts as a wrong guess whenever it's withdrawn, even if the truck did pass by, in a gap.
+- A truck with no usable copy waits for the station that has its saved state, however long that's down.
+- The backhaul joins every pair of stations, and gaps don't affect it.
+- A message that's under way when a gap begins, or when the truck moves on, still arrives.
