@@ -55,13 +55,14 @@ Proved, for any order, loss or repetition of messages:
   covers it. A receipt says just what its disk holds, and nothing that happens to a station loses or
   shortens a saved state.
 - A station's sessions and copies together never exceed its memory. Storing a copy never pushes out
-  a session, and a copy is only refused if memory is full and holds no copy for a rarer turn.
+  a session, and memory refuses a copy only if it's full and holds none for a rarer turn.
 - An observed turn adds one to its own count and to no other, and the choice of turns never passes
   over one for another that was seen less often.
 - Every copy that a station accepts is still held, or is counted under exactly one outcome.
 
 Only tested, on scripted mines and on random ones with bad networks, gaps and outages: that every
 trip finishes with all of its readings, the tire figures, that stations report the right turns and
-send copies along the chosen ones, that a save counts only once its write has finished, that one
-station takes over at a time, which outcome a copy gets, and the simulator, the file reader and the
-report. test/large.sh runs 100 trucks for six hours, which takes about a second.
+send copies along the chosen ones, that copies which come too late are ignored, that a save counts
+only once its write has finished, that one station takes over at a time, which outcome a copy gets,
+and the simulator, the file reader and the report. test/large.sh runs 100 trucks for six hours,
+which takes about a second.

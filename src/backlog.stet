@@ -18,6 +18,8 @@ pub type Backlog {
 
 pub fn Backlog.new(trip: TripId) -> Backlog { Backlog { trip } }
 
+pub spec fn Backlog.readings_taken(self) -> [Sample] { @taken }
+
 pub fn Backlog.taken_count(self) -> Size { @discarded + @kept.size }
 
 pub fn Backlog.record(edit self, sample: Sample) {

@@ -24,6 +24,14 @@ pub type Truck {
   claim every at in 0..@finished_count { @backlogs[at].kept.is_empty() }
   claim if @is_driving { @finished_count < @backlogs.size }
 
+  // It never drops or restarts a trip's backlog, so only a receipt can remove a reading.
+  claim every method {
+    @backlogs.size >= old @backlogs.size and every at, before in old @backlogs {
+      @backlogs[at].trip == before.trip
+        and before.readings_taken().is_prefix_of(@backlogs[at].readings_taken())
+    }
+  }
+
 pub fn Truck.new(id: TruckId, station: StationId) -> Truck { Truck { id, station } }
 
 pub fn Truck.is_idle(self) -> Bool { @finished_count == @backlogs.size }
