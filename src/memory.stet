@@ -66,12 +66,26 @@ fn Memory.weakest_copy(self) -> TruckId? {
   @copies.keys().min_by(truck => @copies[truck].preparation.times_seen)
 }
 
+// Any copy that has gone was for a turn seen no more often than those of all the others.
+spec fn Memory.kept_most_seen_of(self, before: Memory) -> Bool {
+  every truck, held in before.copies {
+    @copies.has(truck) or every _, other in before.copies {
+      held.preparation.times_seen <= other.preparation.times_seen
+    }
+  }
+}
+
 // Replaces any session that the truck has here. Returns false if there's no room.
 pub fn Memory.open_session(edit self, truck: TruckId, take session: Session) -> Bool {
   // Only other trucks' sessions can keep a truck out. Copies can't.
   claim result == ((old @sessions).has(truck) or old @sessions.size < @capacity)
   claim result == @sessions.has(truck)
   claim every other, _ in old @sessions { @sessions.has(other) }
+
+  // It pushes out a copy only if it needs the room, and then just one, for the least seen turn.
+  spec needs_room = result and old @is_full() and not (old @sessions).has(truck)
+  claim @copies.size == old @copies.size - if needs_room { 1 } else { 0 }
+  claim @kept_most_seen_of(old self)
 
   if not @sessions.has(truck) and @is_full() {
     weakest = @weakest_copy() else return false
@@ -87,6 +101,7 @@ pub fn Memory.open_session(edit self, truck: TruckId, take session: Session) -> 
 // copy for a turn that's been seen less often, or else is refused.
 pub fn Memory.hold_copy(edit self, take preparation: Preparation, now: Duration) {
   claim identical(@sessions, old @sessions)
+  claim @copies.size >= old @copies.size and @kept_most_seen_of(old self)
   claim every truck, held in old @copies {
     @copies.has(truck) or held.preparation.times_seen < old preparation.times_seen
   }

@@ -34,6 +34,16 @@ test "a truck that's here pushes out a copy, and never the other way around" {
   expect memory.copies.is_empty() and not memory.admit(2) and memory.peak == 1
 }
 
+test "arriving trucks take free room first, and then push out copies from the least seen up" {
+  var memory = Memory.new(4)
+  for truck, times_seen in [5, 2, 9] { memory.hold_copy(copy_for(truck, times_seen), 0s) }
+  expect memory.admit(10) and memory.copy_owners() == [0, 1, 2]
+  expect memory.admit(11) and memory.copy_owners() == [0, 2]
+  expect memory.admit(11) and memory.copy_owners() == [0, 2]
+  expect memory.admit(12) and memory.copy_owners() == [2]
+  expect memory.count_of(:evicted) == 2
+}
+
 test "refreshing a copy isn't a new preparation, and never sets it back" {
   var memory = Memory.new(1)
   for count in [10, 30, 20] { memory.hold_copy(copy_for(0, count: count), 0s) }
