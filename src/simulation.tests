@@ -95,6 +95,17 @@ test "with two copies, either turn is ready, and one copy is wasted each time" {
   expect simulation.outcomes(:wrong_guess) == [0, 0, 1, 2]
 }
 
+test "a full station keeps the copy for the turn that was seen more, whichever came first" {
+  // Both trucks are on their way to the fork at once. The one from the pit gets there first.
+  lessons = in_turn(["pit fork", "pit fork", "dump fork"])
+  rivals = [trip("pit fork", 5000), trip("dump fork", each(4990, 5010), truck: "T2")]
+  var plan = mine(lessons + rivals)
+  plan.stations[1].memory = 1
+  plan.trips[4].speed_kmh = 6
+  simulation = checked_run(plan)
+  expect simulation.handovers[3].trip == TripId(3) and simulation.takeovers()[3] == prepared
+}
+
 test "a trip that stops short withdraws its copies" {
   simulation = checked_run(mine(in_turn(["pit fork crusher", "pit fork"])))
   expect simulation.outcomes(:wrong_guess) == [0, 0, 1, 0]

@@ -6,7 +6,7 @@ import ./ids { StationId, TruckId }
 import ./memory { Memory }
 import ./messages { Note, Preparation, Source, Status, Turn, Upload, Visit }
 import ./session { Session }
-import ./turns { Turns }
+import ./turns { Exit, Turns }
 
 // One full upload has to be enough to start a save. Otherwise a backlog might never drain over a
 // radio so poor that each session expires first.
@@ -21,6 +21,13 @@ pub type Action =
   | reply(TruckId, Status)
   | tell(StationId, Note)
   | write(TruckId, TripState)  // Whoever runs the station calls `finish_write` when it's done.
+
+spec fn copied_along(actions: [Action]) -> [Exit] {
+  actions.filter_map(action => match action {
+    :tell(to, :prepare(preparation)) => some(Exit { to, times_seen: preparation.times_seen })
+    else => none
+  })
+}
 
 pub type Station {
   pub readonly id: StationId,
@@ -95,6 +102,15 @@ fn Station.feed_session(edit self, upload: Upload, now: Duration) -> List<Action
 }
 
 fn Station.open_session(edit self, upload: Upload, now: Duration) {
+  // A trip that's under way is prepared for along as many of the likeliest turns as policy allows.
+  claim if @memory.sessions.get(upload.truck) is some(session) {
+    if upload.final_count is none {
+      @turns.are_likeliest(session.guesses, upload.turn?.at, @policy.copies)
+    } else {
+      session.guesses.is_empty()
+    }
+  }
+
   (state, source) = @starting_state(upload)
 
   // A trip that has ended only has to be drained, so it isn't worth preparing for.
@@ -167,6 +183,11 @@ pub fn Station.finish_write(edit self, truck: TruckId, state: TripState) -> List
 // Tells the truck how far its session has got, and saves and copies the state when that's due. Once
 // the whole trip is saved, it ends the session.
 fn Station.serve(edit self, truck: TruckId) -> List<Action> {
+  // Copies go along all of the session's guesses or none, and say how often each turn was seen.
+  claim if (old @memory.sessions).get(truck) is some(served) {
+    copied_along(result).is_empty() or copied_along(result) == served.guesses
+  }
+
   edit session = @memory.session(truck) else panic("only a truck with a session is served")
   visit = session.visit
   receipt = @disk.receipt(session.state.trip)

@@ -1,5 +1,4 @@
 import ./fixtures { other_trip, readings, receipt_for, state_with, trip }
-import ./turns { Exit }
 
 const truck = TruckId(0)
 const other_truck = TruckId(1)
@@ -134,4 +133,33 @@ test "a late withdrawal leaves a newer copy alone" {
   _ = station.hear_note(prepare(20, visit: 2), 0s)
   _ = station.hear_note(:withdraw(truck, 2), 0s)
   expect station.memory.copies.has(truck)
+}
+
+// A station at which trips have begun, and then gone on to these stations.
+fn station_that_saw(exits: [Int], copies: Size = 2) -> Station {
+  var station = Station.new(here, 4, Policy { copies })
+  for visit, to in exits {
+    turn = Turn { from: none, at: here, to: StationId(to), visit }
+    _ = station.hear_note(:turned(other_truck, turn), 0s)
+  }
+
+  station
+}
+
+fn copy_to(station: Int, times_seen: Size) -> Action {
+  :tell(StationId(station), prepare(0, times_seen: times_seen))
+}
+
+test "copies go along as many turns as policy says, most seen first, with each turn's count" {
+  copies = each(0..=5)
+  var station = station_that_saw([2, 3, 3, 3, 4, 4, 5, 5, 5, 5], copies)
+  ranked = [copy_to(5, 4), copy_to(3, 3), copy_to(4, 2), copy_to(2, 1)]
+  expect station.hear_upload(hello(), 0s)[1..] == ranked.first_items(copies)
+}
+
+test "nothing is prepared for a trip that has ended, or from another way in's turns" {
+  var station = station_that_saw([2])
+  turn = Turn { from: none, at: behind, to: here, visit: 1 }
+  upload = each(Upload { ..hello(), final_count: 5 }, Upload { ..hello(), turn })
+  expect station.hear_upload(upload, 0s).last() == reply(1, :local, 0)
 }

@@ -6,6 +6,10 @@ pub data Exit { to: StationId, times_seen: Size }
 // The way a truck came in matters: on a two-way road, it's the best hint of the way it will leave.
 // It's none for a trip that starts here.
 pub type Turns { pub readonly exits: Map<StationId?, List<Exit>> = Map() }
+  // A turn's count is never split between two entries.
+  claim every _, seen in @exits {
+    every to: StationId { seen.count(exit => exit.to == to) <= 1 }
+  }
 
 pub fn Turns.new() -> Turns { Turns {} }
 
@@ -30,17 +34,23 @@ pub fn Turns.observe(edit self, from: StationId?, to: StationId) {
   }
 }
 
+// As many exits are chosen as the limit allows, with no repeats, and none is passed over for one
+// that was seen less often.
+pub spec fn Turns.are_likeliest(self, chosen: [Exit], from: StationId?, limit: Size) -> Bool {
+  seen = @exits.get(from) else []
+  chosen.size == min(limit, seen.size)
+    and (every exit in chosen {
+      seen.has(exit) and chosen.count(one => one.to == exit.to) == 1
+    })
+    and every other in seen {
+      chosen.has(other) or every exit in chosen { exit.times_seen >= other.times_seen }
+    }
+}
+
 // Returns up to `limit` exits, the most often seen first. A tie goes to the one that was seen
 // first.
 pub fn Turns.likeliest(self, from: StationId?, limit: Size) -> List<Exit> {
-  spec seen = @exits.get(from) else []
-  claim result.size == min(limit, seen.size)
-  claim every chosen in result { seen.has(chosen) }
-
-  // No exit is passed over for one that was seen less often.
-  claim every other in seen {
-    result.has(other) or every chosen in result { chosen.times_seen >= other.times_seen }
-  }
+  claim @are_likeliest(result, from, limit)
 
   var ranked = @exits_after(from).sorted_by(exit => -exit.times_seen)
   ranked.truncate(limit)
