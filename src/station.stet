@@ -46,6 +46,11 @@ pub type Station {
     }
   }
 
+  // Only news of a turn changes what it has learned. A power cut doesn't.
+  claim every method except [hear_note, see_off] {
+    identical(@turns, old @turns) and identical(@counted_turns, old @counted_turns)
+  }
+
 pub fn Station.new(id: StationId, capacity: Size, policy: Policy) -> Station {
   Station { id, memory: Memory.new(capacity), disk: Disk.new(id), policy }
 }
@@ -130,8 +135,23 @@ fn Station.starting_state(edit self, upload: Upload) -> (TripState, Source) {
   }
 }
 
+spec fn Station.has_counted(self, truck: TruckId, turn: Turn) -> Bool {
+  @counted_turns.get(truck) is some(latest) and turn.visit <= latest
+}
+
 pub fn Station.hear_note(edit self, note: Note, now: Duration) -> List<Action> {
   claim identical(@disk, old @disk)
+
+  // A turn adds one to its own count, unless it or a later one of that truck's has been counted.
+  claim if note is :turned(truck, turn) and not (old self).has_counted(truck, turn) {
+    @has_counted(truck, turn) and @turns.has_one_more(old @turns, turn.from, turn.to)
+  } else {
+    identical(@turns, old @turns)
+  }
+
+  claim every truck: TruckId, turn: Turn {
+    if (old self).has_counted(truck, turn) { @has_counted(truck, turn) }
+  }
 
   @expire(now)
   match note {

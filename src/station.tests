@@ -163,3 +163,14 @@ test "nothing is prepared for a trip that has ended, or from another way in's tu
   upload = each(Upload { ..hello(), final_count: 5 }, Upload { ..hello(), turn })
   expect station.hear_upload(upload, 0s).last() == reply(1, :local, 0)
 }
+
+test "after a power cut, a station still prepares for its turns, and doesn't count them again" {
+  var station = station_that_saw([2, 3, 3])
+  _ = station.hear_upload(hello(), 0s)
+  station.lose_power()
+  expect station.memory.sessions.is_empty()
+
+  repeat = Turn { from: none, at: here, to: StationId(3), visit: 2 }
+  expect station.hear_note(:turned(other_truck, repeat), 1s) == []
+  expect station.hear_upload(hello(), 1s)[1..] == [copy_to(3, 2), copy_to(2, 1)]
+}

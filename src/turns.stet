@@ -19,12 +19,16 @@ spec fn Turns.times_seen(self, from: StationId?, to: StationId) -> Int {
   (@exits.get(from) else []).sum(exit => if exit.to == to { exit.times_seen } else { 0 })
 }
 
-pub fn Turns.observe(edit self, from: StationId?, to: StationId) {
-  claim every way_in: StationId?, way_out: StationId {
+// This turn's count is one more than it was before, and every other is the same.
+pub spec fn Turns.has_one_more(self, before: Turns, from: StationId?, to: StationId) -> Bool {
+  every way_in: StationId?, way_out: StationId {
     @times_seen(way_in, way_out)
-      == (old self).times_seen(way_in, way_out)
-        + if way_in == from and way_out == to { 1 } else { 0 }
+      == before.times_seen(way_in, way_out) + if way_in == from and way_out == to { 1 } else { 0 }
   }
+}
+
+pub fn Turns.observe(edit self, from: StationId?, to: StationId) {
+  claim @has_one_more(old self, from, to)
 
   edit exits = @exits.get_or_insert(from, [])
   if edit exits.first_where(exit => exit.to == to) is some(exit) {
