@@ -2,6 +2,7 @@ import ./audit { checked_run }
 import ./memory { Outcome }
 import ./random_mine { random_mine }
 import ./scenario
+import ./scenario_file { DeadZone }
 
 // A pit and a fork that leads to a crusher and a dump. At 36 km/h each road takes a minute, so a
 // trip that starts at 0 comes near the fork at 31 s, and near the next station at 91 s.
@@ -45,6 +46,59 @@ test "a truck that passes a station in a gap catches up at the next one" {
 test "a gap at a handover counts toward its delay" {
   gap = `, "gaps": [{"truck": "T1", "from": 25, "until": 36}]`
   expect checked_run(mine([trip("pit fork")], gap)).takeovers()[0]?.delay == 5420ms
+}
+
+// The truck has no radio from 26 s until 36 s, which spans its handover to the fork.
+fn mine_with_dead_zone() -> Scenario {
+  var plan = mine([trip("pit fork")])
+  plan.trips[0].legs[0].dead_zones = [DeadZone { from_metres: 250, to_metres: 360 }]
+  plan
+}
+
+test "a dead zone at a handover counts toward its delay" {
+  expect checked_run(mine_with_dead_zone()).takeovers()[0]?.delay == 5420ms
+}
+
+// Returns the seconds of the first minute in which neither a truck nor a station used the radio.
+fn silent_seconds(plan: Scenario) -> List<Int> {
+  var simulation = Simulation.new(plan, seed: 1), sent_count = 0
+  var silent = List.filled_by(60, second => second)
+  while simulation.step() {
+    if simulation.radio.sent_count == sent_count { continue }
+    sent_count = simulation.radio.sent_count
+    silent.retain(second => second != simulation.agenda.now.seconds())
+  }
+
+  silent
+}
+
+test "nothing is sent either way in a dead zone, a gap or an outage, and only then" {
+  trips = [trip("pit fork")]
+  outages = `
+    , "outages": [
+      {"station": "pit", "from": 26, "until": 50},
+      {"station": "fork", "from": 10, "until": 33},
+      {"station": "fork", "from": 20, "until": 36}
+    ]
+    `
+  var plan = each(
+    mine_with_dead_zone(),
+    mine(trips, `, "gaps": [{"from": 26, "until": 36}]`),
+    mine(trips, outages),
+  )
+
+  // On so slow a radio, uploads still arrive after the silence has begun, and mustn't be answered.
+  // The half second keeps one from arriving in the very instant that the truck enters the zone.
+  plan.radio.delay_ms = 7500
+  expect silent_seconds(plan) == List.filled_by(10, at => 26 + at)
+}
+
+test "a station can't confirm a save to a truck that has moved on" {
+  // The pit's first save ends at 34 s, and none of the fork's does before 55 s.
+  var simulation = Simulation.new(mine([trip("pit fork")], `, "save_ms": 24000`), seed: 1)
+  while simulation.agenda.now < 50s { expect simulation.step() }
+  expect simulation.stations[0].disk.receipt(TripId(0))?.count == 20
+  expect simulation.vehicles[0].truck.backlogs[0].discarded == 0
 }
 
 test "readings stay with their own trips when a gap spans the end of one and the start of the next" {
