@@ -71,6 +71,13 @@ const missed_label = "missed"
 
 // Returns the least value that this percentage of a sorted list doesn't exceed.
 fn percentile(sorted: [Int], percent: Int) -> Int? {
+  proved require sorted.is_sorted(), 1 <= percent <= 100
+  claim (result is none) == sorted.is_empty()
+  claim if result is some(value) {
+    sorted.count(other => other < value) * 100 < sorted.size * percent
+      and sorted.count(other => other <= value) * 100 >= sorted.size * percent
+  }
+
   sorted.get((sorted.size * percent).ceil_div(100) - 1)
 }
 

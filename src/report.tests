@@ -1,0 +1,150 @@
+// These tests read the printed report back, and work each figure out again from the run.
+import ./model { plain_totals, steps_of }
+import ./random_mine { random_mine }
+
+// Returns each line of the section with this title, with one space between its words.
+fn lines_of(report: Str, title: Str) -> List<Text> {
+  found = report.split_text("\n\n").first_where(part => part.starts_with("{title}\n"))
+  lines = (found else panic("there's no section named {title}")).lines()
+  lines[1..].map(line => line.words().list().join(" "))
+}
+
+// The least delay that this percentage of them don't exceed.
+fn plain_percentile(delays: [Int], percent: Int) -> Text {
+  enough = delays.filter(ms => delays.count(other => other <= ms) * 100 >= delays.size * percent)
+  if enough.min() is some(least) { "{least}" } else { "-" }
+}
+
+fn plain_delays(run: Simulation) -> List<Text> {
+  var lines: List<Text> = ["state count median ms 95% ms worst ms"]
+  for source in Source.all {
+    var ms = List<Int>()
+    for handover in run.handovers {
+      if handover.takeover is some(one) and one.source == source { ms.push(one.delay.ms()) }
+    }
+
+    figures = [50, 95, 100].map(percent => plain_percentile(ms, percent))
+    lines.push("{source.label} {ms.size} {figures.join(" ")}")
+  }
+
+  lines + ["missed {run.handovers.count(handover => handover.takeover is none)} - - -"]
+}
+
+const wastes: List<Outcome> = [:wrong_guess, :stale, :evicted, :expired, :lost_power]
+
+fn plain_preparations(run: Simulation) -> List<Text> {
+  used = run.stations.sum(station => station.memory.outcomes.get(:used) else 0)
+  var wasted = 0, details = List<Text>()
+  for waste in wastes {
+    count = run.stations.sum(station => station.memory.outcomes.get(waste) else 0)
+    wasted += count
+    details.push("{waste.label} {count}")
+  }
+
+  ["prepared {used + wasted}", "used {used}", "wasted {wasted}"] + details
+}
+
+fn plain_stations(run: Simulation) -> List<Text> {
+  var lines: List<Text> = ["station memory peak prepared wasted refused"]
+  for at, entry in run.scenario.stations {
+    memory = run.stations[at].memory
+    wasted = wastes.sum(waste => memory.outcomes.get(waste) else 0)
+    prepared = wasted + (memory.outcomes.get(:used) else 0)
+    figures = "{entry.memory} {memory.peak} {prepared} {wasted} {memory.refused_count}"
+    lines.push("{entry.name} {figures}")
+  }
+
+  lines
+}
+
+fn plain_tonne_km(kg_metres: i128) -> Text { ((F64(kg_metres) / 1e5).round() / 10.0).to_fixed(1) }
+
+// These come straight from the sensors, with no stations or network.
+fn plain_trips(run: Simulation, seed: Int) -> List<Text> {
+  var lines: List<Text> = ["trip truck from to readings metres tonne-km max °C min kPa hot s"]
+  var count = 0, metres: i128 = 0, kg_metres: i128 = 0
+  for at, trip in run.scenario.trips {
+    steps = steps_of(TripId(at), trip, seed)
+    totals = plain_totals(steps.map(step => step.sample))
+    names = [
+      run.scenario.truck_name(trip.truck),
+      run.scenario.station_name(steps[0].near),
+      run.scenario.station_name(steps[steps.size - 1].near),
+    ]
+    haul = "{steps.size} {totals.metres} {plain_tonne_km(totals.kg_metres)}"
+    tires = "{totals.hottest_celsius else 0} {totals.lowest_kpa else 0}"
+    lines.push("{at + 1} {names.join(" ")} {haul} {tires} {totals.longest_hot_seconds}")
+    count += steps.size
+    metres += totals.metres
+    kg_metres += totals.kg_metres
+  }
+
+  lines + ["all {count} {metres} {plain_tonne_km(kg_metres)}"]
+}
+
+fn plain_turns(run: Simulation) -> List<Text> {
+  var lines: List<Text> = ["at from to seen"]
+  names = run.scenario.stations.map(entry => entry.name)
+  for at, station in run.stations {
+    for from, exits in station.turns.exits {
+      if exits.size < 2 { continue }
+      way_in: Str = if from is some(id) { names[Int(id)] } else { "(start)" }
+      for exit in exits.sorted_by(exit => -exit.times_seen) {
+        lines.push("{names[at]} {way_in} {names[Int(exit.to)]} {exit.times_seen}")
+      }
+    }
+  }
+
+  lines
+}
+
+fn plain_handovers(run: Simulation) -> List<Text> {
+  var lines: List<Text> = ["trip from to state at s delay ms"]
+  for handover in run.handovers {
+    road = "{run.scenario.station_name(handover.from)} {run.scenario.station_name(handover.to)}"
+    ending = match handover.takeover {
+      some(one) => "{one.source.label} {handover.at.seconds()} {one.delay.ms()}"
+      none => "missed {handover.at.seconds()} -"
+    }
+
+    lines.push("{Int(handover.trip) + 1} {road} {ending}")
+  }
+
+  lines
+}
+
+fn plain_traffic(run: Simulation) -> List<Text> {
+  [
+    "radio messages {run.radio.sent_count}",
+    "lost {run.radio.lost_count}",
+    "backhaul messages {run.backhaul.sent_count}",
+    "lost {run.backhaul.lost_count}",
+    "readings resent {run.vehicles.sum(vehicle => vehicle.truck.resent_count)}",
+  ]
+}
+
+fn expect_true_report(run: Simulation, seed: Int) {
+  report = summary(run)
+  expect lines_of(report, "Trips") == plain_trips(run, seed)
+  expect lines_of(report, "Handover delays") == plain_delays(run)
+  expect lines_of(report, "Preparations") == plain_preparations(run)
+  expect lines_of(report, "Stations") == plain_stations(run)
+  expect lines_of(report, "Turns learned at forks") == plain_turns(run)
+  expect lines_of(report, "Traffic") == plain_traffic(run)
+  expect lines_of(each_handover(run), "Each handover") == plain_handovers(run)
+}
+
+test "every figure in the report is right, on mines that tell the figures apart" {
+  set_time_limit(120s)
+  var wastes_seen = Set<Outcome>(), has_three_delays = false
+  for seed in 0..100 {
+    run = simulation.run(random_mine(seed), seed)
+    expect_true_report(run, seed)
+    wastes_seen.extend(wastes.filter(waste => count_of(run, waste) > 0))
+    if plain_delays(run)[1..].any(line => Set.of(line.words().list().last_items(3)).size == 3) {
+      has_three_delays = true
+    }
+  }
+
+  expect wastes_seen == Set.of(wastes) and has_three_delays
+}
