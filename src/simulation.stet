@@ -121,7 +121,7 @@ pub fn Simulation.step(edit self) -> Bool {
     :gap_ends(gap) => @gaps.end(gap)
     :outage_begins(id) => {
       @power[Int(id)].cuts += 1
-      @stations[Int(id)].lose_power()
+      @stations[Int(id)].lose_power(now)
     }
     :outage_ends(id) => @power[Int(id)].restorations += 1
     :tick(truck) => @tick(truck)
@@ -131,7 +131,7 @@ pub fn Simulation.step(edit self) -> Bool {
 
     // A write is lost if the power was cut while it was under way.
     :written(id, cuts_before, truck, state) => if @power[Int(id)].cuts == cuts_before {
-      @act(id, station => station.finish_write(truck, state))
+      @act(id, station => station.finish_write(truck, state, now))
     }
   }
 

@@ -206,6 +206,21 @@ test "a copy that's lost with the power is reported" {
   expect simulation.outcomes(:lost_power) == [0, 1, 0, 0]
 }
 
+test "a copy that expired at a quiet station isn't blamed on a later outage" {
+  gap = `, "gaps": [{"station": "fork", "from": 1000, "until": 3000}]`
+  outage = `, "outages": [{"station": "fork", "from": 2000, "until": 2001}]`
+  simulation = checked_run(mine(in_turn(["pit fork", "pit fork"]), gap + outage))
+  expect simulation.outcomes(:expired) == [0, 1, 0, 0]
+}
+
+test "a save that ends after its session doesn't prolong the session's copies" {
+  // The pit last hears the truck at 1030 s, and its saves end from 1070 s on. So its only copy is
+  // the one from 1000 s, which has expired when the radio comes back.
+  more = `, "save_ms": 60000, "gaps": [{"station": "fork", "from": 1000, "until": 1650}]`
+  simulation = checked_run(mine(in_turn(["pit fork", "pit fork"]), more))
+  expect simulation.outcomes(:expired) == [0, 1, 0, 0]
+}
+
 test "the rules hold in any mine, however bad its network" (seed: u32) {
   set_time_limit(120s)
   _ = checked_run(random_mine(seed), seed)

@@ -55,7 +55,8 @@ pub fn Station.new(id: StationId, capacity: Size, policy: Policy) -> Station {
   Station { id, memory: Memory.new(capacity), disk: Disk.new(id), policy }
 }
 
-// Frees the memory that has been idle for too long. It looks at most once a second.
+// Frees the memory that has been idle for too long. There's no timer, so every event begins with
+// this. It looks at most once a second.
 pub fn Station.expire(edit self, now: Duration) {
   if now - @expired_at < 1s { return }
   @expired_at = now
@@ -63,7 +64,8 @@ pub fn Station.expire(edit self, now: Duration) {
 }
 
 // Only the disk and the turns that were counted survive.
-pub fn Station.lose_power(edit self) {
+pub fn Station.lose_power(edit self, now: Duration) {
+  @expire(now)
   @memory.lose_power()
   @newest_visits.clear()
 }
@@ -193,7 +195,13 @@ fn Station.move_on(edit self, truck: TruckId, visit: Visit) -> Bool {
   @note_visit(truck, visit)
 }
 
-pub fn Station.finish_write(edit self, truck: TruckId, state: TripState) -> List<Action> {
+pub fn Station.finish_write(
+  edit self,
+  truck: TruckId,
+  state: TripState,
+  now: Duration,
+) -> List<Action> {
+  @expire(now)
   @disk.save(state)
   session = @memory.session(truck) else return []
   if session.state.trip != state.trip or session.is_behind() { return [] }

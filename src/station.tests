@@ -29,7 +29,7 @@ test "readings are confirmed only when their save has finished" {
     == [reply(1, :local, 11)]
 
   status = Status { visit: 1, source: :local, counted: 11, receipt: receipt_for(10, at: here) }
-  expect station.finish_write(truck, state_with(10)) == [:reply(truck, status)]
+  expect station.finish_write(truck, state_with(10), 2s) == [:reply(truck, status)]
 }
 
 test "a trip's last reading is saved at once, and its receipt can be asked for again" {
@@ -37,7 +37,7 @@ test "a trip's last reading is saved at once, and its receipt can be asked for a
   last = Upload { ..hello(), readings: readings(0, 3), final_count: 3 }
   expect station.hear_upload(last, 0s) == [reply(1, :local, 3), :write(truck, state_with(3))]
 
-  confirmation = station.finish_write(truck, state_with(3))
+  confirmation = station.finish_write(truck, state_with(3), 0s)
   expect station.memory.sessions.is_empty()
   expect station.hear_upload(last, 1s) == confirmation
   expect station.memory.sessions.is_empty()
@@ -56,7 +56,7 @@ test "a station that lacks discarded readings fetches them before it takes over"
 
 test "a fetch is answered from the disk" {
   var station = new_station()
-  _ = station.finish_write(truck, state_with(10))
+  _ = station.finish_write(truck, state_with(10), 0s)
   expect station.hear_note(:fetch(truck, trip, behind), 0s)
     == [:tell(behind, :fetched(truck, state_with(10)))]
 }
@@ -104,7 +104,7 @@ test "a state goes ahead on taking over, and again with each receipt" {
   expect station.hear_upload(hello(), 0s) == [reply(1, :local, 0), :tell(ahead, prepare(0))]
   expect station.hear_upload(Upload { ..hello(), readings: readings(0, 10) }, 1s)
     == [reply(1, :local, 10), :write(truck, state_with(10))]
-  expect station.finish_write(truck, state_with(10))[1..] == [:tell(ahead, prepare(10))]
+  expect station.finish_write(truck, state_with(10), 1s)[1..] == [:tell(ahead, prepare(10))]
 }
 
 test "a copy takes over at once, unless the truck has discarded a reading that it lacks" {
@@ -167,7 +167,7 @@ test "nothing is prepared for a trip that has ended, or from another way in's tu
 test "after a power cut, a station still prepares for its turns, and doesn't count them again" {
   var station = station_that_saw([2, 3, 3])
   _ = station.hear_upload(hello(), 0s)
-  station.lose_power()
+  station.lose_power(0s)
   expect station.memory.sessions.is_empty()
 
   repeat = Turn { from: none, at: here, to: StationId(3), visit: 2 }
