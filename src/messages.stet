@@ -1,6 +1,7 @@
 // What the nodes say to each other. Any message may be lost, repeated or overtaken.
 import ./analysis { Reading, TripState }
 import ./disk { Receipt }
+import ./history { History }
 import ./ids { StationId, TripId, TruckId }
 
 // A truck numbers its visits. One begins when it comes to another station or turns to its next
@@ -24,6 +25,10 @@ pub data Upload {
 }
 
 pub fn Upload.discarded(self) -> Size { @receipt?.count else 0 }
+
+pub spec fn Upload.is_true_to(self, history: History) -> Bool {
+  every reading in @readings { history.has(reading) }
+}
 
 // Where a station got the state with which it took over.
 pub table Source | label: Str {

@@ -2,6 +2,7 @@
 // near, starting from where that station says it has got to.
 import ./analysis { Sample }
 import ./backlog { Backlog }
+import ./history { History }
 import ./ids { StationId, TripId, TruckId }
 import ./messages { Status, Turn, Upload, Visit }
 
@@ -32,9 +33,25 @@ pub type Truck {
     }
   }
 
+  // Only a reply can bring a receipt, and only `record` can add a reading.
+  claim every method except [start_trip] { @backlogs.size == old @backlogs.size }
+  claim every method except [hear] {
+    every at, before in old @backlogs { @backlogs.get(at)?.receipt == before.receipt }
+  }
+
+  claim every method except [record] {
+    every at, before in old @backlogs {
+      @backlogs.get(at) is some(now) and now.readings_taken() == before.readings_taken()
+    }
+  }
+
 pub fn Truck.new(id: TruckId, station: StationId) -> Truck { Truck { id, station } }
 
 pub fn Truck.is_idle(self) -> Bool { @finished_count == @backlogs.size }
+
+pub spec fn Truck.is_true_to(self, history: History) -> Bool {
+  every backlog in @backlogs { backlog.readings_taken() == history.samples(backlog.trip) }
+}
 
 fn Truck.begin_visit(edit self, station: StationId) {
   @station = station
@@ -60,6 +77,12 @@ pub fn Truck.come_near(edit self, station: StationId) {
 pub fn Truck.record(edit self, sample: Sample, ends_trip: Bool) {
   require @is_driving
 
+  // The sample goes to the trip that's being driven, even while an older one is being uploaded.
+  claim every at, before in old @backlogs {
+    @backlogs[at].readings_taken()
+      == before.readings_taken() + if at == @backlogs.size - 1 { [sample] } else { [] }
+  }
+
   @backlogs[@backlogs.size - 1].record(sample)
   @is_driving = not ends_trip
 }
@@ -73,6 +96,21 @@ fn Truck.final_count(self) -> Size? {
 // Returns what to send now. A truck sends this every second, which also repeats what was lost.
 pub fn Truck.upload(edit self) -> Upload {
   require not @is_idle()
+
+  // It carries readings just as they were taken, starting with the first that the station lacks.
+  spec oldest = old @backlogs[@finished_count]
+  claim every history: History {
+    if @is_true_to(history) { result.is_true_to(history) }
+  }
+
+  claim result.trip == oldest.trip and result.receipt == oldest.receipt
+  claim if old @counted is some(known) {
+    start = max(known, oldest.discarded)
+    result.readings.size == min(readings_per_upload, oldest.readings_taken().size - start)
+      and every at, reading in result.readings {
+        reading.trip == oldest.trip and reading.number == start + at
+      }
+  }
 
   backlog = @backlogs[@finished_count]
   var upload = Upload {
@@ -98,6 +136,10 @@ pub fn Truck.upload(edit self) -> Upload {
 // Returns whether to upload again at once. Only progress asks for that, so that repeated replies
 // can't multiply the traffic.
 pub fn Truck.hear(edit self, status: Status) -> Bool {
+  claim every at, before in old @backlogs {
+    @backlogs[at].receipt == before.receipt or @backlogs[at].receipt == status.receipt
+  }
+
   if @is_idle() { return false }
 
   // A receipt stays true, so one from an earlier visit is as good as any.
