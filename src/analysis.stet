@@ -2,6 +2,7 @@
 //
 // A state always covers the first readings of one trip, with none missing. So of two states for a
 // trip, the one with more readings includes the other, and no two ever have to be merged.
+import ./history { History }
 import ./ids { TripId }
 
 pub const hot_celsius = 85
@@ -55,6 +56,10 @@ pub TripState is Equal {
 }
 
 pub fn TripState.new(trip: TripId) -> TripState { TripState { trip } }
+
+pub spec fn TripState.is_true_to(self, history: History) -> Bool {
+  every reading in @counted { history.has(reading) }
+}
 
 // Counts the reading if it's the next one of this trip. A repeat, one that's early and one from
 // another trip are all ignored, so a sender may safely offer any reading at any time.

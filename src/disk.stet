@@ -1,5 +1,6 @@
 // A station's disk, which keeps the longest state that was ever saved there for each trip.
 import ./analysis { TripState }
+import ./history { History }
 import ./ids { StationId, TripId }
 
 // Confirms that a station has saved a state with a trip's first `count` readings. Only a disk can
@@ -22,6 +23,17 @@ pub type Disk {
   }
 
 pub fn Disk.new(station: StationId) -> Disk { Disk { station } }
+
+pub spec fn Disk.is_true_to(self, history: History) -> Bool {
+  every _, state in @states { state.is_true_to(history) }
+}
+
+// This is the disk that the receipt names, and it holds all that the receipt says.
+pub spec fn Disk.honors(self, receipt: Receipt) -> Bool {
+  @station == receipt.station
+    and @states.get(receipt.trip) is some(saved)
+    and saved.count >= receipt.count
+}
 
 // Records a write that has finished. It has no effect if the disk already covers those readings.
 pub fn Disk.save(edit self, take state: TripState) {

@@ -1,6 +1,7 @@
 // A station's memory, which has room for a fixed number of trip states. Each is a session, for a
 // truck that's here, or a prepared copy, for one that may be coming.
 import ./analysis { TripState }
+import ./history { History }
 import ./ids { TruckId }
 import ./messages { Preparation, Upload, Visit }
 import ./session { Session }
@@ -44,6 +45,11 @@ pub fn Memory.new(capacity: Size) -> Memory { Memory { capacity } }
 pub fn Memory.session(self, truck: TruckId) -> edit Session? { @sessions.get(truck) }
 
 pub fn Memory.count_of(self, outcome: Outcome) -> Int { @outcomes.get(outcome) else 0 }
+
+pub spec fn Memory.is_true_to(self, history: History) -> Bool {
+  (every _, session in @sessions { session.state.is_true_to(history) })
+    and every _, held in @copies { held.preparation.state.is_true_to(history) }
+}
 
 fn Memory.is_full(self) -> Bool { @sessions.size + @copies.size == @capacity }
 

@@ -52,3 +52,11 @@ pub type Note =
   | turned(truck: TruckId, turn: Turn)  // To the station that the truck has just left.
   | prepare(Preparation)
   | withdraw(truck: TruckId, before: Visit)  // Copies from earlier visits won't be needed.
+
+pub spec fn Note.is_true_to(self, history: History) -> Bool {
+  match self {
+    :fetched(_, state) => state.is_true_to(history)
+    :prepare(preparation) => preparation.state.is_true_to(history)
+    :fetch(_, _, _) | :turned(_, _) | :withdraw(_, _) => true
+  }
+}

@@ -1,5 +1,6 @@
 // A station's work on one truck's trip, during one visit.
 import ./analysis { TripState }
+import ./history { History }
 import ./messages { Source, Upload, Visit }
 import ./turns { Exit }
 
@@ -40,6 +41,12 @@ pub fn Session.new(
 pub fn Session.is_behind(self) -> Bool { @state.count < @discarded }
 
 pub fn Session.hear(edit self, upload: Upload, now: Duration) {
+  claim every history: History {
+    if (old @state).is_true_to(history) and upload.is_true_to(history) {
+      @state.is_true_to(history)
+    }
+  }
+
   @heard_at = now
   @discarded = max(@discarded, upload.discarded())
   @final_count = upload.final_count else @final_count

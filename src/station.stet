@@ -1,7 +1,8 @@
 // The rules that a station follows. Each event returns what the station does about it. Only trucks
 // retry: a station that's waiting for something asks again when the truck next uploads.
 import ./analysis { TripState }
-import ./disk { Disk }
+import ./disk { Disk, Receipt }
+import ./history { History }
 import ./ids { StationId, TruckId }
 import ./memory { Memory }
 import ./messages { Note, Preparation, Source, Status, Turn, Upload, Visit }
@@ -21,6 +22,18 @@ pub type Action =
   | reply(TruckId, Status)
   | tell(StationId, Note)
   | write(TruckId, TripState)  // Whoever runs the station calls `finish_write` when it's done.
+
+pub spec fn Action.is_true_to(self, history: History) -> Bool {
+  match self {
+    :reply(_, _) => true
+    :tell(_, note) => note.is_true_to(history)
+    :write(_, state) => state.is_true_to(history)
+  }
+}
+
+pub spec fn Action.receipt(self) -> Receipt? {
+  if self is :reply(_, status) { status.receipt } else { none }
+}
 
 spec fn copied_along(actions: [Action]) -> [Exit] {
   actions.filter_map(action => match action {
@@ -51,8 +64,30 @@ pub type Station {
     identical(@turns, old @turns) and identical(@counted_turns, old @counted_turns)
   }
 
+  // It never makes up a reading. The methods that are given readings have claims of their own.
+  claim every method except [hear_upload, feed_session, hear_note, finish_write] {
+    every history: History {
+      if (old self).is_true_to(history) { @is_true_to(history) }
+    }
+  }
+
 pub fn Station.new(id: StationId, capacity: Size, policy: Policy) -> Station {
   Station { id, memory: Memory.new(capacity), disk: Disk.new(id), policy }
+}
+
+pub spec fn Station.is_true_to(self, history: History) -> Bool {
+  @memory.is_true_to(history) and @disk.is_true_to(history)
+}
+
+// Nothing that it holds, sends or writes has a reading that no truck took.
+pub spec fn Station.stays_true_to(self, history: History, actions: [Action]) -> Bool {
+  @is_true_to(history) and every action in actions { action.is_true_to(history) }
+}
+
+pub spec fn Station.confirms_only_saved(self, actions: [Action]) -> Bool {
+  every action in actions {
+    if action.receipt() is some(receipt) { @disk.honors(receipt) }
+  }
 }
 
 // Frees the memory that has been idle for too long. There's no timer, so every event begins with
@@ -79,6 +114,13 @@ fn Station.note_visit(edit self, truck: TruckId, visit: Visit) -> Bool {
 }
 
 pub fn Station.hear_upload(edit self, upload: Upload, now: Duration) -> List<Action> {
+  claim @confirms_only_saved(result)
+  claim every history: History {
+    if (old self).is_true_to(history) and upload.is_true_to(history) {
+      @stays_true_to(history, result)
+    }
+  }
+
   // Only `finish_write` saves, so hearing readings isn't enough to earn a receipt for them.
   claim identical(@disk, old @disk)
 
@@ -96,6 +138,13 @@ pub fn Station.hear_upload(edit self, upload: Upload, now: Duration) -> List<Act
 }
 
 fn Station.feed_session(edit self, upload: Upload, now: Duration) -> List<Action> {
+  claim @confirms_only_saved(result)
+  claim every history: History {
+    if (old self).is_true_to(history) and upload.is_true_to(history) {
+      @stays_true_to(history, result)
+    }
+  }
+
   truck = upload.truck
 
   // If there was no room, the truck keeps its readings and asks again.
@@ -142,6 +191,13 @@ spec fn Station.has_counted(self, truck: TruckId, turn: Turn) -> Bool {
 }
 
 pub fn Station.hear_note(edit self, note: Note, now: Duration) -> List<Action> {
+  claim @confirms_only_saved(result)
+  claim every history: History {
+    if (old self).is_true_to(history) and note.is_true_to(history) {
+      @stays_true_to(history, result)
+    }
+  }
+
   claim identical(@disk, old @disk)
 
   // A turn adds one to its own count, unless it or a later one of that truck's has been counted.
@@ -201,6 +257,13 @@ pub fn Station.finish_write(
   state: TripState,
   now: Duration,
 ) -> List<Action> {
+  claim @confirms_only_saved(result)
+  claim every history: History {
+    if (old self).is_true_to(history) and state.is_true_to(history) {
+      @stays_true_to(history, result)
+    }
+  }
+
   @expire(now)
   @disk.save(state)
   session = @memory.session(truck) else return []
@@ -211,9 +274,24 @@ pub fn Station.finish_write(
 // Tells the truck how far its session has got, and saves and copies the state when that's due. Once
 // the whole trip is saved, it ends the session.
 fn Station.serve(edit self, truck: TruckId) -> List<Action> {
+  claim @confirms_only_saved(result)
+  claim every history: History {
+    if (old self).is_true_to(history) { @stays_true_to(history, result) }
+  }
+
   // Copies go along all of the session's guesses or none, and say how often each turn was seen.
   claim if (old @memory.sessions).get(truck) is some(served) {
     copied_along(result).is_empty() or copied_along(result) == served.guesses
+  }
+
+  // What it writes or sends ahead is the very state that counted the truck's readings.
+  claim every action in result {
+    match action {
+      :write(_, state) | :tell(_, :prepare(Preparation { state, .. })) => {
+        identical((old @memory.sessions).get(truck)?.state, some(state))
+      }
+      else => true
+    }
   }
 
   edit session = @memory.session(truck) else panic("only a truck with a session is served")
