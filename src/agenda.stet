@@ -10,11 +10,15 @@ pub type Agenda<T> {
 
 pub fn Agenda.new() -> Agenda<T> { Agenda {} }
 
+// The events that are still to come, in no particular order.
+pub spec fn Agenda.events(self) -> [T] { @entries.items().map(entry => entry.event) }
+
 // Events at the same time keep the order in which they were added, so that every run repeats.
 fn is_before<T>(a: Entry<T>, b: Entry<T>) -> Bool { (a.at, a.order) < (b.at, b.order) }
 
 pub fn Agenda.add(edit self, delay: Duration, take event: T) {
   require delay >= 0s
+  claim is_permutation(@events(), old @events() + [event])
 
   @entries.push(Entry { at: @now + delay, order: @added_count, event }, (a, b) => is_before(a, b))
   @added_count += 1
@@ -22,6 +26,12 @@ pub fn Agenda.add(edit self, delay: Duration, take event: T) {
 
 // Moves the clock on to the next event, and returns it.
 pub fn Agenda.advance(edit self) -> T? {
+  claim if result is some(next) {
+    is_permutation(@events() + [next], old @events())
+  } else {
+    @events().is_empty() and (old @events()).is_empty()
+  }
+
   Entry { at, event, .. } = try @entries.pop((a, b) => is_before(a, b))
   @now = at
   event

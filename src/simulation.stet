@@ -2,6 +2,7 @@
 import random
 import ./agenda { Agenda }
 import ./analysis { TripState }
+import ./disk { Receipt }
 import ./drive { Drive }
 import ./ids { StationId, TripId, TruckId }
 import ./memory { copy_lifetime }
@@ -56,6 +57,21 @@ pub type Simulation {
   power: List<Power>,
   gaps: Gaps = Gaps.new(),
   agenda: Agenda<Event> = Agenda.new(),
+}
+  claim every at, station in @stations { Int(station.disk.station) == at }
+
+  // Every receipt that a truck holds, or that's on its way to one, is for a state that's on a disk.
+  claim every vehicle in @vehicles {
+    every backlog in vehicle.truck.backlogs { is_honored(backlog.receipt, @stations) }
+  }
+
+  claim every event in @agenda.events() {
+    if event is :status(_, status) { is_honored(status.receipt, @stations) }
+  }
+
+spec fn is_honored(receipt: Receipt?, stations: [Station]) -> Bool {
+  held = receipt else return true
+  stations.get(Int(held.station)) is some(station) and station.disk.honors(held)
 }
 
 pub fn Simulation.new(scenario: Scenario, seed: Int) -> Simulation {
@@ -115,23 +131,22 @@ pub fn Simulation.step(edit self) -> Bool {
     return false
   }
 
-  now = @agenda.now
   match event {
     :gap_begins(gap) => @gaps.begin(gap)
     :gap_ends(gap) => @gaps.end(gap)
     :outage_begins(id) => {
       @power[Int(id)].cuts += 1
-      @stations[Int(id)].lose_power(now)
+      @stations[Int(id)].lose_power(@agenda.now)
     }
     :outage_ends(id) => @power[Int(id)].restorations += 1
     :tick(truck) => @tick(truck)
     :status(truck, status) => @deliver_status(truck, status)
-    :upload(id, upload) => @act(id, station => station.hear_upload(upload, now))
-    :note(id, note) => @act(id, station => station.hear_note(note, now))
+    :upload(id, upload) => @deliver_upload(id, upload)
+    :note(id, note) => @deliver_note(id, note)
 
     // A write is lost if the power was cut while it was under way.
     :written(id, cuts_before, truck, state) => if @power[Int(id)].cuts == cuts_before {
-      @act(id, station => station.finish_write(truck, state, now))
+      @finish_write(id, truck, state)
     }
   }
 
@@ -206,6 +221,8 @@ fn Simulation.send_upload(edit self, id: TruckId) {
 }
 
 fn Simulation.deliver_status(edit self, id: TruckId, status: Status) {
+  proved require is_honored(status.receipt, @stations)
+
   edit vehicle = @vehicles[Int(id)]
   if status.visit == vehicle.truck.visit and vehicle.open_handover.take() is some(at) {
     edit handover = @handovers[at]
@@ -215,10 +232,27 @@ fn Simulation.deliver_status(edit self, id: TruckId, status: Status) {
   if vehicle.truck.hear(status) { @send_upload(id) }
 }
 
-// Gives a station an event, and carries out what it decides.
-fn Simulation.act(edit self, id: StationId, decide: fn(edit Station) -> List<Action>) {
+fn Simulation.deliver_upload(edit self, id: StationId, upload: Upload) {
   if not @has_power(id) { return }
-  for action in decide(edit @stations[Int(id)]) {
+  actions = @stations[Int(id)].hear_upload(upload, @agenda.now)
+  @carry_out(id, actions)
+}
+
+fn Simulation.deliver_note(edit self, id: StationId, note: Note) {
+  if not @has_power(id) { return }
+  actions = @stations[Int(id)].hear_note(note, @agenda.now)
+  @carry_out(id, actions)
+}
+
+fn Simulation.finish_write(edit self, id: StationId, truck: TruckId, state: TripState) {
+  actions = @stations[Int(id)].finish_write(truck, state, @agenda.now)
+  @carry_out(id, actions)
+}
+
+fn Simulation.carry_out(edit self, id: StationId, actions: [Action]) {
+  proved require every action in actions { is_honored(action.receipt(), @stations) }
+
+  for action in actions {
     match action {
       :reply(truck, status) => if @in_contact(id, truck) {
         for delay in @radio.send() { @agenda.add(delay, :status(truck, status)) }

@@ -54,7 +54,7 @@ pub type Station {
 }
   // Nothing that happens to a station, even a power cut, takes back what a receipt has promised.
   claim every method {
-    every trip, saved in old @disk.states {
+    @disk.station == old @disk.station and every trip, saved in old @disk.states {
       @disk.states.get(trip) is some(later) and later.count >= saved.count
     }
   }
