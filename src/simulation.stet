@@ -8,7 +8,7 @@ import ./ids { StationId, TripId, TruckId }
 import ./memory { copy_lifetime }
 import ./messages { Note, Source, Status, Upload }
 import ./network { Channel, Gaps }
-import ./scenario { Gap, Scenario }
+import ./scenario { Gap, Scenario, Trip }
 import ./station { Action, Station }
 import ./truck { Truck }
 
@@ -41,6 +41,28 @@ pub type Vehicle {
   drive: Drive? = none,
   has_radio: Bool = true,
   open_handover: Size? = none,  // An index into `handovers`.
+  itinerary: ProofOnly<List<TripId>>,
+}
+  // Each of its trips either has one backlog, or is still to come.
+  claim has_no_repeats(@itinerary)
+  claim @itinerary.size == @truck.backlogs.size + @trips_to_come.size
+  claim every at, backlog in @truck.backlogs { backlog.trip == @itinerary[at] }
+  claim @trips_to_come.items() == @itinerary[@truck.backlogs.size..]
+
+  // The truck records to the backlog of the trip that's being driven.
+  claim @truck.is_driving == (@drive is not none)
+  claim if @drive is some(drive) { @truck.backlogs.last()?.trip == drive.id }
+
+spec fn has_no_repeats(trips: [TripId]) -> Bool { trips.all_distinct(trip => trip) }
+
+// These are all of the trips that the scenario gives this truck, and no others.
+spec fn are_trips_of(ids: [TripId], truck: Int, trips: [Trip]) -> Bool {
+  (every id in ids {
+    trips.get(Int(id)) is some(trip) and Int(trip.truck) == truck
+  })
+    and every at, trip in trips {
+      if Int(trip.truck) == truck { ids.has(TripId(at)) }
+    }
 }
 
 // Outages may overlap, so both their beginnings and their ends are counted.
@@ -59,6 +81,8 @@ pub type Simulation {
   agenda: Agenda<Event> = Agenda.new(),
 }
   claim every at, station in @stations { Int(station.disk.station) == at }
+  claim every at, vehicle in @vehicles { are_trips_of(vehicle.itinerary, at, @scenario.trips) }
+  claim every trip in @scenario.trips { 0 <= Int(trip.truck) < @vehicles.size }
 
   // Every receipt that a truck holds, or that's on its way to one, is for a state that's on a disk.
   claim every vehicle in @vehicles {
@@ -104,16 +128,33 @@ pub fn Simulation.new(scenario: Scenario, seed: Int) -> Simulation {
   simulation
 }
 
-// A truck drives its trips in order of their start times.
 fn new_vehicles(scenario: Scenario) -> List<Vehicle> {
-  var trips_by_truck = List.filled(scenario.truck_names.size, List<TripId>())
-  for at, trip in scenario.trips { trips_by_truck[Int(trip.truck)].push(TripId(at)) }
+  claim every trip in scenario.trips { 0 <= Int(trip.truck) < result.size }
+  claim every at, vehicle in result {
+    are_trips_of(vehicle.itinerary, at, scenario.trips) and vehicle.truck.backlogs.is_empty()
+  }
 
-  List.filled_by(trips_by_truck.size, at => {
-    trips = trips_by_truck[at].sorted_by(id => scenario.trip(id).start)
-    truck = Truck.new(TruckId(at), scenario.trip(trips[0]).legs[0].from)
-    Vehicle { truck, trips_to_come: Deque.of(trips) }
-  })
+  var trips_by_truck = List.filled(scenario.truck_names.size, List<TripId>())
+  for at, trip in scenario.trips {
+    invariant every done in scenario.trips[..at] { 0 <= Int(done.truck) < trips_by_truck.size }
+    invariant every truck, ids in trips_by_truck {
+      has_no_repeats(ids) and are_trips_of(ids, truck, scenario.trips[..at])
+    }
+
+    trips_by_truck[Int(trip.truck)].push(TripId(at))
+  }
+
+  List.filled_by(trips_by_truck.size, at => Vehicle.new(TruckId(at), trips_by_truck[at], scenario))
+}
+
+// A truck drives its trips in order of their start times.
+fn Vehicle.new(id: TruckId, trips: List<TripId>, scenario: Scenario) -> Vehicle {
+  proved require has_no_repeats(trips)
+  claim is_permutation(result.itinerary, trips) and result.truck.backlogs.is_empty()
+
+  in_order = trips.sorted_by(trip => scenario.trip(trip).start)
+  truck = Truck.new(id, scenario.trip(in_order[0]).legs[0].from)
+  Vehicle { truck, itinerary: proof_only(in_order), trips_to_come: Deque.of(in_order) }
 }
 
 // Runs until every trip is confirmed and the network is quiet.
