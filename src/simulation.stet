@@ -4,6 +4,7 @@ import ./agenda { Agenda }
 import ./analysis { TripState }
 import ./disk { Receipt }
 import ./drive { Drive }
+import ./history { History }
 import ./ids { StationId, TripId, TruckId }
 import ./memory { copy_lifetime }
 import ./messages { Note, Source, Status, Upload }
@@ -22,6 +23,15 @@ type Event =
   | status(TruckId, Status)
   | note(StationId, Note)
   | written(StationId, cuts_before: Size, TruckId, TripState)
+
+spec fn Event.is_true_to(self, history: History) -> Bool {
+  match self {
+    :upload(_, upload) => upload.is_true_to(history)
+    :note(_, note) => note.is_true_to(history)
+    :written(_, _, _, state) => state.is_true_to(history)
+    else => true
+  }
+}
 
 // A truck has come near another station. The delay lasts until it hears that station take over.
 pub data Handover {
@@ -53,6 +63,11 @@ pub type Vehicle {
   claim @truck.is_driving == (@drive is not none)
   claim if @drive is some(drive) { @truck.backlogs.last()?.trip == drive.id }
 
+spec fn Vehicle.is_true_to(self, history: History) -> Bool {
+  @truck.is_true_to(history)
+    and every trip in @trips_to_come.items() { history.samples(trip).is_empty() }
+}
+
 spec fn has_no_repeats(trips: [TripId]) -> Bool { trips.all_distinct(trip => trip) }
 
 // These are all of the trips that the scenario gives this truck, and no others.
@@ -79,6 +94,7 @@ pub type Simulation {
   power: List<Power>,
   gaps: Gaps = Gaps.new(),
   agenda: Agenda<Event> = Agenda.new(),
+  history: ProofOnly<History> = proof_only(History {}),  // Only `drive_on` adds to it.
 }
   claim every at, station in @stations { Int(station.disk.station) == at }
   claim every at, vehicle in @vehicles { are_trips_of(vehicle.itinerary, at, @scenario.trips) }
@@ -92,6 +108,12 @@ pub type Simulation {
   claim every event in @agenda.events() {
     if event is :status(_, status) { is_honored(status.receipt, @stations) }
   }
+
+  // The trucks have recorded just what their sensors measured, and there's no other reading in any
+  // memory, disk, message or unfinished write.
+  claim every vehicle in @vehicles { vehicle.is_true_to(@history) }
+  claim every station in @stations { station.is_true_to(@history) }
+  claim every event in @agenda.events() { event.is_true_to(@history) }
 
 spec fn is_honored(receipt: Receipt?, stations: [Station]) -> Bool {
   held = receipt else return true
@@ -211,6 +233,7 @@ fn Simulation.drive_on(edit self, id: TruckId) {
   edit vehicle = @vehicles[Int(id)]
   edit drive = vehicle.drive else return
   step = drive.advance()
+  @history = proof_only(@history.including(drive.id, step.sample))
   if step.near != vehicle.truck.station {
     vehicle.open_handover = @handovers.size
     @handovers.push(Handover {
@@ -274,24 +297,31 @@ fn Simulation.deliver_status(edit self, id: TruckId, status: Status) {
 }
 
 fn Simulation.deliver_upload(edit self, id: StationId, upload: Upload) {
+  proved require upload.is_true_to(@history)
+
   if not @has_power(id) { return }
   actions = @stations[Int(id)].hear_upload(upload, @agenda.now)
   @carry_out(id, actions)
 }
 
 fn Simulation.deliver_note(edit self, id: StationId, note: Note) {
+  proved require note.is_true_to(@history)
+
   if not @has_power(id) { return }
   actions = @stations[Int(id)].hear_note(note, @agenda.now)
   @carry_out(id, actions)
 }
 
 fn Simulation.finish_write(edit self, id: StationId, truck: TruckId, state: TripState) {
+  proved require state.is_true_to(@history)
+
   actions = @stations[Int(id)].finish_write(truck, state, @agenda.now)
   @carry_out(id, actions)
 }
 
 fn Simulation.carry_out(edit self, id: StationId, actions: [Action]) {
   proved require every action in actions { is_honored(action.receipt(), @stations) }
+  proved require every action in actions { action.is_true_to(@history) }
 
   for action in actions {
     match action {
