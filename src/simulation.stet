@@ -68,6 +68,8 @@ spec fn Vehicle.is_true_to(self, history: History) -> Bool {
     and every trip in @trips_to_come.items() { history.samples(trip).is_empty() }
 }
 
+spec fn Vehicle.is_finished(self) -> Bool { @truck.is_idle() and @trips_to_come.is_empty() }
+
 spec fn has_no_repeats(trips: [TripId]) -> Bool { trips.all_distinct(trip => trip) }
 
 // These are all of the trips that the scenario gives this truck, and no others.
@@ -115,12 +117,31 @@ pub type Simulation {
   claim every station in @stations { station.is_true_to(@history) }
   claim every event in @agenda.events() { event.is_true_to(@history) }
 
+  // No event leaves a truck that has work to do without its next second.
+  claim every method {
+    @vehicles.size == old @vehicles.size and every at in 0..@vehicles.size {
+      if (old self).looks_after(TruckId(at)) { @looks_after(TruckId(at)) }
+    }
+  }
+
+spec fn Simulation.looks_after(self, id: TruckId) -> Bool {
+  (@vehicles.get(Int(id)) is some(vehicle) and vehicle.is_finished())
+    or any event in @agenda.events() { event is :tick(truck) and truck == id }
+}
+
+// Every trip has been driven, and all of its readings are confirmed.
+pub spec fn Simulation.is_finished(self) -> Bool {
+  every vehicle in @vehicles { vehicle.is_finished() }
+}
+
 spec fn is_honored(receipt: Receipt?, stations: [Station]) -> Bool {
   held = receipt else return true
   stations.get(Int(held.station)) is some(station) and station.disk.honors(held)
 }
 
 pub fn Simulation.new(scenario: Scenario, seed: Int) -> Simulation {
+  claim every at in 0..result.vehicles.size { result.looks_after(TruckId(at)) }
+
   var simulation = Simulation {
     scenario,
     stations: List.filled_by(scenario.stations.size, at => {
@@ -145,7 +166,11 @@ pub fn Simulation.new(scenario: Scenario, seed: Int) -> Simulation {
     simulation.agenda.add(outage.until, :outage_ends(outage.station))
   }
 
-  for at in 0..simulation.vehicles.size { simulation.agenda.add(0s, :tick(TruckId(at))) }
+  for at in 0..simulation.vehicles.size {
+    invariant every done in 0..at { simulation.looks_after(TruckId(done)) }
+
+    simulation.agenda.add(0s, :tick(TruckId(at)))
+  }
 
   simulation
 }
@@ -181,13 +206,20 @@ fn Vehicle.new(id: TruckId, trips: List<TripId>, scenario: Scenario) -> Vehicle 
 
 // Runs until every trip is confirmed and the network is quiet.
 pub fn run(scenario: Scenario, seed: Int) -> Simulation {
+  claim result.is_finished()
+
   var simulation = Simulation.new(scenario, seed)
-  while simulation.step() {}
+  while simulation.step() {
+    invariant every at in 0..simulation.vehicles.size { simulation.looks_after(TruckId(at)) }
+  }
+
   simulation
 }
 
 // Handles the next event. Returns false if there are no more.
 pub fn Simulation.step(edit self) -> Bool {
+  claim result or @agenda.events().is_empty()
+
   event = @agenda.advance() else {
     // Nothing more will come for a copy that's still held.
     for edit station in @stations { station.expire(@agenda.now + copy_lifetime) }
@@ -218,6 +250,8 @@ pub fn Simulation.step(edit self) -> Bool {
 
 // One second in the life of a truck.
 fn Simulation.tick(edit self, id: TruckId) {
+  claim @looks_after(id)
+
   @drive_on(id)
   @start_due_trip(id)
   vehicle = @vehicles[Int(id)]
