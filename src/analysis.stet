@@ -49,6 +49,35 @@ pub type TripState {
   claim @totals.kg_metres
     == @counted.sum(reading => Int(reading.sample.load_kg) * reading.sample.metres)
 
+  // So do its tire figures.
+  claim if @totals.hottest_celsius is some(hottest) {
+    (any reading in @counted { reading.sample.tire_celsius == hottest })
+      and every reading in @counted { reading.sample.tire_celsius <= hottest }
+  } else {
+    @count == 0
+  }
+
+  claim if @totals.lowest_kpa is some(lowest) {
+    (any reading in @counted { reading.sample.tire_kpa == lowest })
+      and every reading in @counted { reading.sample.tire_kpa >= lowest }
+  } else {
+    @count == 0
+  }
+
+  claim @totals.current_hot_seconds == last_hot_spell(@counted)
+  claim @totals.longest_hot_seconds == longest_hot_spell(@counted)
+
+// How many readings at the end of the list are hot.
+spec fn last_hot_spell(readings: [Reading]) -> Int {
+  last_cool = readings.find_last_where(reading => reading.sample.tire_celsius < 85) else -1
+  readings.size - 1 - last_cool
+}
+
+spec fn longest_hot_spell(readings: [Reading]) -> Int {
+  if readings.is_empty() { return 0 }
+  max(last_hot_spell(readings), longest_hot_spell(readings[..readings.size - 1]))
+}
+
 pub TripState is Equal {
   fn equals(self, other: TripState) -> Bool {
     @trip == other.trip and @count == other.count and @totals == other.totals
@@ -59,6 +88,15 @@ pub fn TripState.new(trip: TripId) -> TripState { TripState { trip } }
 
 pub spec fn TripState.is_true_to(self, history: History) -> Bool {
   every reading in @counted { history.has(reading) }
+}
+
+// It has counted just these samples, in this order.
+pub spec fn TripState.has_counted(self, samples: [Sample]) -> Bool {
+  @counted.map(reading => reading.sample) == samples
+}
+
+pub spec fn TripState.includes(self, reading: Reading) -> Bool {
+  @counted.get(reading.number) == reading
 }
 
 // Counts the reading if it's the next one of this trip. A repeat, one that's early and one from

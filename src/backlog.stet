@@ -20,6 +20,10 @@ pub fn Backlog.new(trip: TripId) -> Backlog { Backlog { trip } }
 
 pub spec fn Backlog.readings_taken(self) -> [Sample] { @taken }
 
+pub spec fn Backlog.keeps(self, reading: Reading) -> Bool {
+  reading.trip == @trip and @kept.items().get(reading.number - @discarded) == reading.sample
+}
+
 pub fn Backlog.taken_count(self) -> Size { @discarded + @kept.size }
 
 pub fn Backlog.record(edit self, sample: Sample) {

@@ -6,6 +6,8 @@ import ./messages { Source }
 import ./simulation { Simulation }
 
 pub fn summary(run: Simulation) -> Text {
+  proved require run.is_finished()
+
   [trips(run), delays(run), preparations(run), stations(run), turns(run), traffic(run)].join("\n")
 }
 
@@ -31,6 +33,8 @@ fn or_dash<T: Shown>(value: T?) -> Text {
 }
 
 fn trips(run: Simulation) -> Text {
+  proved require run.is_finished()
+
   var rows: List<List<Text>> = [
     ["trip", "truck", "from", "to", "readings", "metres", "tonne-km", "max °C", "min kPa", "hot s"],
   ]

@@ -1,7 +1,7 @@
 // Runs a scenario. It moves the trucks and carries the messages, and is all that the nodes share.
 import random
 import ./agenda { Agenda }
-import ./analysis { TripState }
+import ./analysis { Reading, TripState }
 import ./disk { Receipt }
 import ./drive { Drive }
 import ./history { History }
@@ -12,6 +12,7 @@ import ./network { Channel, Gaps }
 import ./scenario { Gap, Scenario, Trip }
 import ./station { Action, Station }
 import ./truck { Truck }
+import ./backlog { Backlog }
 
 type Event =
   | gap_begins(Gap)
@@ -98,6 +99,7 @@ pub type Simulation {
   agenda: Agenda<Event> = Agenda.new(),
   history: ProofOnly<History> = proof_only(History {}),  // Only `drive_on` adds to it.
 }
+  claim every method { identical(@scenario, old @scenario) }
   claim every at, station in @stations { Int(station.disk.station) == at }
   claim every at, vehicle in @vehicles { are_trips_of(vehicle.itinerary, at, @scenario.trips) }
   claim every trip in @scenario.trips { 0 <= Int(trip.truck) < @vehicles.size }
@@ -116,6 +118,9 @@ pub type Simulation {
   claim every vehicle in @vehicles { vehicle.is_true_to(@history) }
   claim every station in @stations { station.is_true_to(@history) }
   claim every event in @agenda.events() { event.is_true_to(@history) }
+  claim every trip: TripId {
+    0 <= Int(trip) < @scenario.trips.size or @history.samples(trip).is_empty()
+  }
 
   // No event leaves a truck that has work to do without its next second.
   claim every method {
@@ -140,6 +145,7 @@ spec fn is_honored(receipt: Receipt?, stations: [Station]) -> Bool {
 }
 
 pub fn Simulation.new(scenario: Scenario, seed: Int) -> Simulation {
+  claim identical(result.scenario, scenario)
   claim every at in 0..result.vehicles.size { result.looks_after(TruckId(at)) }
 
   var simulation = Simulation {
@@ -206,7 +212,7 @@ fn Vehicle.new(id: TruckId, trips: List<TripId>, scenario: Scenario) -> Vehicle 
 
 // Runs until every trip is confirmed and the network is quiet.
 pub fn run(scenario: Scenario, seed: Int) -> Simulation {
-  claim result.is_finished()
+  claim identical(result.scenario, scenario) and result.is_finished()
 
   var simulation = Simulation.new(scenario, seed)
   while simulation.step() {
@@ -372,13 +378,61 @@ fn Simulation.carry_out(edit self, id: StationId, actions: [Action]) {
 
 // Returns each trip's state, in the scenario's order, from the disk that its last receipt names.
 pub fn Simulation.saved_trips(self) -> List<TripState> {
-  var states = List<TripState>()
-  for vehicle in @vehicles {
-    for backlog in vehicle.truck.backlogs {
-      receipt = backlog.receipt else panic("a run ends only when every trip is confirmed")
-      states.push(@stations[Int(receipt.station)].disk.states[receipt.trip])
+  proved require @is_finished()
+
+  // Every reading counts once, toward the trip that it was taken on, whatever stations handled it.
+  claim result.size == @scenario.trips.size
+  claim every at, state in result {
+    state.trip == TripId(at) and state.has_counted(@history.samples(TripId(at)))
+  }
+
+  var states = List.filled_by(@scenario.trips.size, at => TripState.new(TripId(at)))
+  for done, vehicle in @vehicles {
+    invariant every at, state in states { state.trip == TripId(at) }
+    invariant every at, trip in @scenario.trips {
+      if Int(trip.truck) < done { states[at].has_counted(@history.samples(TripId(at))) }
+    }
+
+    for backlogs_done, backlog in vehicle.truck.backlogs {
+      invariant every at, state in states { state.trip == TripId(at) }
+      invariant every at, trip in @scenario.trips {
+        if Int(trip.truck) < done or vehicle.itinerary[..backlogs_done].has(TripId(at)) {
+          states[at].has_counted(@history.samples(TripId(at)))
+        }
+      }
+
+      states[Int(backlog.trip)] = @saved_state(backlog)
     }
   }
 
-  states.sorted_by(state => Int(state.trip))
+  states
+}
+
+// Returns the state on the disk that the backlog's receipt names.
+fn Simulation.saved_state(self, backlog: Backlog) -> TripState {
+  proved require is_honored(backlog.receipt, @stations), backlog.kept.is_empty()
+  proved require backlog.readings_taken() == @history.samples(backlog.trip)
+  claim result.trip == backlog.trip and result.has_counted(@history.samples(backlog.trip))
+
+  receipt = backlog.receipt else panic("a run ends only when every trip is confirmed")
+  @stations[Int(receipt.station)].disk.states[receipt.trip]
+}
+
+// At any moment, each reading that was ever taken is still on a truck, or is counted in the state
+// on the disk that the truck's receipt names.
+pub proof fn no_reading_is_lost(mine: Simulation, reading: Reading) {
+  require mine.history.has(reading)
+  claim any vehicle in mine.vehicles {
+    any backlog in vehicle.truck.backlogs {
+      backlog.keeps(reading)
+        or (backlog.receipt is some(receipt)
+          and mine.stations.get(Int(receipt.station)) is some(station)
+          and station.disk.states.get(reading.trip) is some(saved)
+          and saved.includes(reading))
+    }
+  }
+
+  owner = mine.vehicles[Int(mine.scenario.trips[Int(reading.trip)].truck)]
+  prove owner.itinerary.has(reading.trip)
+  prove any backlog in owner.truck.backlogs { backlog.trip == reading.trip }
 }
