@@ -104,6 +104,10 @@ pub type Simulation {
   claim every at, vehicle in @vehicles { are_trips_of(vehicle.itinerary, at, @scenario.trips) }
   claim every trip in @scenario.trips { 0 <= Int(trip.truck) < @vehicles.size }
 
+  // Each station has just the memory that the scenario gives it.
+  claim @stations.size == @scenario.stations.size
+  claim every at, station in @stations { station.memory.capacity == @scenario.stations[at].memory }
+
   // Every receipt that a truck holds, or that's on its way to one, is for a state that's on a disk.
   claim every vehicle in @vehicles {
     every backlog in vehicle.truck.backlogs { is_honored(backlog.receipt, @stations) }

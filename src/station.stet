@@ -59,6 +59,12 @@ pub type Station {
     }
   }
 
+  // Its memory keeps its size, and its count of the copies that it has accepted.
+  claim every method {
+    @memory.capacity == old @memory.capacity
+      and @memory.prepared_count >= old @memory.prepared_count
+  }
+
   // Only news of a turn changes what it has learned. A power cut doesn't.
   claim every method except [hear_note, see_off] {
     identical(@turns, old @turns) and identical(@counted_turns, old @counted_turns)
