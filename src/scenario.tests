@@ -29,6 +29,19 @@ test "a road can be driven backward, with its dead zones in the same place" {
   expect scenario.gaps == [Gap { from: 10s, until: 20s, station: none, truck: TruckId(0) }]
 }
 
+test "a road that's driven forward has its dead zones as they're written" {
+  scenario = parse(mine.replace(`["dump", "fork", "pit"]`, `["pit", "fork"]`))
+  expect scenario.trips[0].legs[0].dead_zones == [DeadZone { from_metres: 0, to_metres: 100 }]
+}
+
+test "the stations' policy comes from the file, or else from the defaults" {
+  plain = parse(mine)
+  expect plain.policy == Policy { save_every: 10, copies: 2 } and plain.save_time == 50ms
+
+  tuned = parse(mine.replace(`"gaps"`, `"copies": 3, "save_every": 7, "save_ms": 9, "gaps"`))
+  expect tuned.policy == Policy { save_every: 7, copies: 3 } and tuned.save_time == 9ms
+}
+
 test "names have to refer to one thing each" {
   expect refusal(`"name": "dump"`, `"name": "pit"`)
     == "stations[2]: there's already a station named pit"

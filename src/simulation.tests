@@ -221,6 +221,25 @@ test "a save that ends after its session doesn't prolong the session's copies" {
   expect simulation.outcomes(:expired) == [0, 1, 0, 0]
 }
 
+test "a station with no power doesn't hear an upload that was already under way" {
+  outage = `, "outages": [{"station": "pit", "from": 1, "until": 99}]`
+  var plan = mine([trip("pit fork")], outage)
+  plan.radio.delay_ms = 2000
+  expect checked_run(plan).stations[0].memory.peak == 0
+}
+
+test "a handover is missed if the truck is moved elsewhere before it's heard" {
+  gap = `, "gaps": [{"station": "fork", "from": 0, "until": 70}]`
+  simulation = checked_run(mine([trip("pit fork"), trip("dump fork")], gap))
+  expect simulation.takeovers() == [none, fetched]
+}
+
+test "a late reply from the station behind doesn't end a handover's delay" {
+  var plan = mine([trip("pit fork")])
+  plan.radio.delay_ms = 800
+  expect checked_run(plan).takeovers() == [Takeover { source: :fetched, delay: 2s }]
+}
+
 test "the rules hold in any mine, however bad its network" (seed: u32) {
   set_time_limit(120s)
   _ = checked_run(random_mine(seed), seed)

@@ -174,3 +174,39 @@ test "after a power cut, a station still prepares for its turns, and doesn't cou
   expect station.hear_note(:turned(other_truck, repeat), 1s) == []
   expect station.hear_upload(hello(), 1s)[1..] == [copy_to(3, 2), copy_to(2, 1)]
 }
+
+test "a copy gets the room of a truck that has fallen silent" {
+  var station = new_station(capacity: 1)
+  _ = station.hear_upload(Upload { truck: other_truck, visit: 1, trip: other_trip }, 0s)
+  _ = station.hear_note(prepare(20), 9s)
+  expect not station.memory.copies.has(truck)
+
+  _ = station.hear_note(prepare(20), 10s)
+  expect station.memory.copies.has(truck)
+}
+
+test "a late withdrawal leaves the session of a truck that did come" {
+  var station = new_station()
+  _ = station.hear_upload(Upload { ..hello(visit: 2), readings: readings(0, 5) }, 0s)
+  _ = station.hear_note(:withdraw(truck, 2), 0s)
+  expect station.hear_upload(hello(visit: 2), 1s) == [reply(2, :local, 5)]
+}
+
+test "a station that sends no copies withdraws none" {
+  var station = station_that_saw([3], copies: 0)
+  turn = Turn { from: none, at: here, to: ahead, visit: 2 }
+  expect station.hear_note(:turned(truck, turn), 0s) == []
+}
+
+test "a save from an earlier visit doesn't make a station take over while it's still fetching" {
+  var station = new_station()
+  _ = station.hear_upload(arrival(20), 0s)
+  expect station.finish_write(truck, state_with(10), 0s) == []
+}
+
+test "a trip's last state is written once, however often the truck asks" {
+  var station = new_station()
+  last = Upload { ..hello(), readings: readings(0, 3), final_count: 3 }
+  _ = station.hear_upload(last, 0s)
+  expect station.hear_upload(last, 1s) == [reply(1, :local, 3)]
+}

@@ -73,3 +73,16 @@ test "a truck tells each station the turn that brought it there" {
   truck.start_trip(other_trip, StationId(2))
   expect truck.upload().turn is none
 }
+
+test "a new trip's readings aren't counted as resent" {
+  var truck = truck_with(2)
+  truck.record(sample, ends_trip: true)
+  _ = truck.hear(truck.status(0))
+  _ = truck.upload()
+  _ = truck.hear(Status { ..truck.status(3), receipt: receipt_for(3) })
+
+  truck.start_trip(other_trip, StationId(0))
+  truck.record(sample, ends_trip: false)
+  _ = truck.hear(truck.status(0))
+  expect truck.upload().readings.size == 1 and truck.resent_count == 0
+}
