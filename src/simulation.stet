@@ -2,6 +2,7 @@
 import random
 import ./agenda { Agenda }
 import ./analysis { Reading, TripState }
+import ./backlog { Backlog }
 import ./disk { Receipt }
 import ./drive { Drive }
 import ./history { History }
@@ -12,7 +13,6 @@ import ./network { Channel, Gaps }
 import ./scenario { Gap, Scenario, Trip }
 import ./station { Action, Station }
 import ./truck { Truck }
-import ./backlog { Backlog }
 
 type Event =
   | gap_begins(Gap)
@@ -75,12 +75,10 @@ spec fn has_no_repeats(trips: [TripId]) -> Bool { trips.all_distinct(trip => tri
 
 // These are all of the trips that the scenario gives this truck, and no others.
 spec fn are_trips_of(ids: [TripId], truck: Int, trips: [Trip]) -> Bool {
-  (every id in ids {
+  has_all = every at, trip in trips { Int(trip.truck) != truck or ids.has(TripId(at)) }
+  has_all and every id in ids {
     trips.get(Int(id)) is some(trip) and Int(trip.truck) == truck
-  })
-    and every at, trip in trips {
-      if Int(trip.truck) == truck { ids.has(TripId(at)) }
-    }
+  }
 }
 
 // Outages may overlap, so both their beginnings and their ends are counted.
@@ -133,6 +131,7 @@ pub type Simulation {
     }
   }
 
+// The truck has finished, or has a tick to come.
 spec fn Simulation.looks_after(self, id: TruckId) -> Bool {
   (@vehicles.get(Int(id)) is some(vehicle) and vehicle.is_finished())
     or any event in @agenda.events() { event is :tick(truck) and truck == id }
@@ -368,6 +367,11 @@ fn Simulation.carry_out(edit self, id: StationId, actions: [Action]) {
   proved require every action in actions { action.is_true_to(@history) }
 
   for action in actions {
+    // The prover can find this by itself, but only slowly.
+    invariant every truck: TruckId {
+      if (old self).looks_after(truck) { @looks_after(truck) }
+    }
+
     match action {
       :reply(truck, status) => if @in_contact(id, truck) {
         for delay in @radio.send() { @agenda.add(delay, :status(truck, status)) }
@@ -398,7 +402,6 @@ pub fn Simulation.saved_trips(self) -> List<TripState> {
     }
 
     for backlogs_done, backlog in vehicle.truck.backlogs {
-      invariant every at, state in states { state.trip == TripId(at) }
       invariant every at, trip in @scenario.trips {
         if Int(trip.truck) < done or vehicle.itinerary[..backlogs_done].has(TripId(at)) {
           states[at].has_counted(@history.samples(TripId(at)))
