@@ -28,11 +28,11 @@
 - Stations start out knowing no turns, and prepare only for those that they've seen. A tie goes to
   the turn that was seen first. Counts never fade, and they survive an outage.
 - News of a turn and withdrawals of copies aren't resent. If one is lost, the turn isn't counted or
-  the copy lingers.
+  the copy lingers. Nor is a turn counted if news of that truck's later turn there overtakes it.
 - When memory is full, an arriving truck pushes out the copy whose turn was seen the fewest times. If
   memory holds only sessions, the truck keeps its readings and waits.
 - A session ends after 10 seconds of silence, and a copy expires 10 minutes after its last refresh.
-  Copies that are left when the run ends count as expired.
+  Either may last up to a second longer. Copies that are left when the run ends count as expired.
 - A copy counts as a wrong guess whenever it's withdrawn, even if the truck did pass by, in a gap.
 - A truck with no usable copy waits for the station that has its saved state, however long that's down.
 - The backhaul joins every pair of stations, and gaps don't affect it.

@@ -48,21 +48,42 @@ brackets are defaults, and only the first three fields are required.
   `refused` counts the messages that offered a copy when there was no room.
 
 ## What's proved, and what's tested
-Proved, for any order, loss or repetition of messages:
-- A trip's state counts only that trip's readings, in order, once each and with none skipped. Its
-  metres and tonne-km are the sums over those readings.
-- A truck keeps every reading that it has recorded, unless it holds a receipt for that trip that
-  covers it. A receipt says just what its disk holds, and nothing that happens to a station loses or
-  shortens a saved state.
-- A station's sessions and copies together never exceed its memory. Storing a copy never pushes out
-  a session, and memory refuses a copy only if it's full and holds none for a rarer turn.
-- An observed turn adds one to its own count and to no other, and the choice of turns never passes
-  over one for another that was seen less often.
-- Every copy that a station accepts is still held, or is counted under exactly one outcome.
+**Proved of the whole mine,** whatever its gaps and outages, and however messages are lost, repeated
+or reordered (src/simulation.stet):
+- No reading is ever lost. At every moment, each is still on its truck, or is counted in a state on
+  the disk that the truck's receipt names.
+- No reading is made up or altered. Every upload, copy, unfinished write and saved state holds only
+  readings that were taken, each under its own trip and number.
+- A run can't end until every trip has been driven and confirmed. The report is then given one state
+  for each trip, which has counted all of that trip's readings, in order, once each, and no others.
+  Its distance, haulage and tire figures come from just those readings.
+- A station's sessions and copies together never exceed the memory that the mine gives it.
 
-Only tested, on scripted mines and on random ones with bad networks, gaps and outages: that every
-trip finishes with all of its readings, the tire figures, that stations report the right turns and
-send copies along the chosen ones, that copies which come too late are ignored, that a save counts
-only once its write has finished, that one station takes over at a time, which outcome a copy gets,
-and the simulator, the file reader and the report. test/large.sh runs 100 trucks for six hours,
-which takes about a second.
+These proofs begin at the parsed mine and at the samples that the sensors hand over, which
+`Simulation.drive_on` notes in a history that only proofs see (src/history.stet). They stop at the
+states that the report is given. They don't show that a run ends, or that it never panics.
+
+**Proved of each station:**
+- News of a turn adds one to that turn's count and to no other, unless it or a later turn of that
+  truck's was already counted. Nothing else changes the counts, not even a power cut.
+- For a trip that's under way, it chooses as many different turns as its policy allows, and never
+  passes over one for another that was seen less often. Each round of copies goes along all of the
+  session's turns, with their counts.
+- When memory needs room, it gives up just one copy, for the least seen turn. Storing a copy never
+  pushes out a session, and memory refuses a copy only if it's full and holds none for a rarer turn.
+- Every copy that it accepts is still held, or is counted under exactly one outcome.
+
+**Checked as it runs,** with a panic if one fails: that a fetch finds a saved state, that a truck isn't
+asked to discard or skip more readings than it took, and that a finished trip has a receipt.
+
+**Only tested,** on scripted mines and on random ones with bad networks, gaps and outages:
+- That every run ends, with no copy left uncounted, and that one station takes over at a time.
+- That trucks report the right turns, and that stations get the file's policy.
+- When states are saved, sent ahead and expired, that copies which come too late are ignored, and
+  which outcome a copy gets.
+- The simulated world: the sensors, the links, that dead zones, gaps and outages silence the radio,
+  that a power cut loses an unfinished save, and how handovers are timed.
+- The file reader and the report. Every printed figure is compared with a plain version's, on 100
+  random mines. Picking a percentile is proved, but not that the right one is printed.
+
+test/large.sh runs 100 trucks for six hours, which takes about a second.
