@@ -2,7 +2,7 @@ import ./audit { checked_run }
 import ./memory { Outcome }
 import ./random_mine { random_mine }
 import ./scenario
-import ./scenario_file { DeadZone }
+import ./scenario_file { DeadZone, Link }
 
 // A pit and a fork that leads to a crusher and a dump. At 36 km/h each road takes a minute, so a
 // trip that starts at 0 comes near the fork at 31 s, and near the next station at 91 s.
@@ -238,6 +238,15 @@ test "a late reply from the station behind doesn't end a handover's delay" {
   var plan = mine([trip("pit fork")])
   plan.radio.delay_ms = 800
   expect checked_run(plan).takeovers() == [Takeover { source: :fetched, delay: 2s }]
+}
+
+test "a radio that repeats and reorders messages isn't flooded" {
+  var plan = mine([trip("pit fork")])
+  plan.trips[0].legs[0].metres = 3000
+  plan.radio = Link { jitter_ms: 10_000, repeat_percent: 90 }
+
+  // The trip takes five minutes, so this allows ten messages a second.
+  expect run(plan, seed: 1).radio.sent_count <= 3000
 }
 
 test "the rules hold in any mine, however bad its network" (seed: u32) {
