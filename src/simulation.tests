@@ -249,6 +249,27 @@ test "a radio that repeats and reorders messages isn't flooded" {
   expect run(plan, seed: 1).radio.sent_count <= 3000
 }
 
+// A truck sends one upload a second, and about one more as a station catches up. Repeats, replies,
+// fetches and copies multiply that, but only by so much.
+const most_messages_a_second = 20
+
+test "repeated messages never make the traffic grow with time, in any mine" (seed: u32) {
+  set_time_limit(120s)
+  var plan = random_mine(seed)
+  plan.radio.repeat_percent = 90
+  plan.backhaul.repeat_percent = 90
+
+  // A slow truck stays at one station for long enough that a flood could build up.
+  for edit one in plan.trips { one.speed_kmh = 3 }
+
+  var simulation = Simulation.new(plan, seed)
+  while simulation.step() {
+    truck_seconds = simulation.vehicles.size * (simulation.agenda.now.seconds() + 1)
+    expect simulation.radio.sent_count + simulation.backhaul.sent_count
+      <= most_messages_a_second * truck_seconds
+  }
+}
+
 test "the rules hold in any mine, however bad its network" (seed: u32) {
   set_time_limit(120s)
   _ = checked_run(random_mine(seed), seed)
