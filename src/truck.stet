@@ -17,8 +17,9 @@ pub type Truck {
   pub readonly is_driving: Bool = false,
   pub readonly resent_count: Size = 0,
   turn: Turn? = none,
-  counted: Size? = none,  // The station's last word in this visit, on how many readings it has.
-  sent_count: Size = 0,   // How many of this trip's readings have been sent at least once.
+  counted: Size? = none,       // How many readings this visit's station last said that it has.
+  most_counted: Size? = none,  // The most that it has said.
+  sent_count: Size = 0,        // How many of this trip's readings have been sent at least once.
 }
   // It never moves on from a trip that still has unconfirmed readings.
   claim @finished_count <= @backlogs.size
@@ -57,6 +58,7 @@ fn Truck.begin_visit(edit self, station: StationId) {
   @station = station
   @visit += 1
   @counted = none
+  @most_counted = none
 }
 
 pub fn Truck.start_trip(edit self, trip: TripId, station: StationId) {
@@ -154,7 +156,10 @@ pub fn Truck.hear(edit self, status: Status) -> Bool {
   if status.visit != @visit { return false }
 
   // The count may go down, since a station that drops a session forgets what it hadn't saved.
-  is_progress = if @counted is some(before) { status.counted > before } else { true }
   @counted = status.counted
+
+  // Replies may be out of order, so only a count above all the earlier ones is progress.
+  is_progress = status.counted > (@most_counted else -1)
+  if is_progress { @most_counted = status.counted }
   is_progress and status.counted < @backlogs[@finished_count].taken_count()
 }

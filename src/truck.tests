@@ -21,6 +21,17 @@ test "a truck sends no readings until a station says what it lacks" {
   expect truck.resent_count == 0
 }
 
+test "a truck goes back to a lower count, but doesn't hurry again until it passes the highest" {
+  var truck = truck_with(100)
+  _ = truck.hear(truck.status(0))
+  _ = truck.upload()
+  expect truck.hear(truck.status(64))
+  expect not truck.hear(truck.status(10))
+  expect truck.upload().readings == readings(10, 74)
+  expect not truck.hear(truck.status(64))
+  expect truck.hear(truck.status(74))
+}
+
 test "readings that were counted but not saved are resent to the next station" {
   var truck = truck_with(10)
   _ = truck.hear(truck.status(0))
