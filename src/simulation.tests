@@ -240,6 +240,19 @@ test "a late reply from the station behind doesn't end a handover's delay" {
   expect checked_run(plan).takeovers() == [Takeover { source: :fetched, delay: 2s }]
 }
 
+test "a receipt that's still under way at a handover doesn't undo the takeover" {
+  // The pit confirms 30 readings at 1030.8 s, and then loses power. The truck comes near the fork
+  // at 1031 s, before it hears that, and the fork takes over with a copy of the first 20.
+  more = `, "save_ms": 400, "outages": [{"station": "pit", "from": 1031, "until": 5000}]`
+  var plan = mine(in_turn(["pit fork crusher", "pit fork crusher"]), more)
+  plan.radio.delay_ms = 400
+  plan.backhaul.delay_ms = 1000
+
+  // So the trip goes on without the pit, and the crusher gets a copy too.
+  in_time: Takeover? = Takeover { source: :prepared, delay: 800ms }
+  expect checked_run(plan).takeovers()[2..] == [in_time, in_time]
+}
+
 test "a radio that repeats and reorders messages isn't flooded" {
   var plan = mine([trip("pit fork")])
   plan.trips[0].legs[0].metres = 3000
