@@ -15,6 +15,7 @@ pub fn checked_run(plan: Scenario, seed: Int = 1) -> Simulation {
     expect_discarded_readings_are_saved(run)
     expect_memory_fits(run)
     expect_one_station_serves_each_visit(run)
+    expect_takeovers_need_no_later_fetch(run)
   }
 
   expect_true_totals(run, seed)
@@ -48,6 +49,15 @@ fn expect_one_station_serves_each_visit(run: Simulation) {
       if station.memory.session(truck.id)?.visit == truck.visit {
         expect station.id == truck.station
       }
+    }
+  }
+}
+
+// The report says that these took over without a fetch, so the truck must have all that they lack.
+fn expect_takeovers_need_no_later_fetch(run: Simulation) {
+  for station in run.stations {
+    for _, session in station.memory.sessions {
+      if session.source is :prepared | :local { expect not session.is_behind() }
     }
   }
 }
