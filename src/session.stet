@@ -49,6 +49,7 @@ pub fn Session.hear(edit self, upload: Upload, now: Duration) {
 
   @heard_at = now
   @discarded = max(@discarded, upload.discarded())
+  @saving_count = max(@saving_count, @discarded)
   @final_count = upload.final_count else @final_count
   for reading in upload.readings { @state.offer(reading) }
 }

@@ -99,6 +99,9 @@ test "a station can't confirm a save to a truck that has moved on" {
   while simulation.agenda.now < 50s { expect simulation.step() }
   expect simulation.stations[0].disk.receipt(TripId(0))?.count == 20
   expect simulation.vehicles[0].truck.backlogs[0].discarded == 0
+
+  // The truck would ignore such a receipt, so see that the radio doesn't carry one either.
+  expect not simulation.in_contact(StationId(0), TruckId(0))
 }
 
 test "readings stay with their own trips when a gap spans the end of one and the start of the next" {

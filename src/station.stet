@@ -156,6 +156,12 @@ fn Station.feed_session(edit self, upload: Upload, now: Duration) -> List<Action
   // If there was no room, the truck keeps its readings and asks again.
   edit session = @memory.session(truck) else return []
   session.hear(upload, now)
+
+  // This station's own receipt can be ahead of the session, if it's for an earlier session's save.
+  if upload.receipt?.station == @id and @disk.states.get(upload.trip) is some(own) {
+    _ = session.catch_up(own)
+  }
+
   if not session.is_behind() { return @serve(truck) }
 
   // A session can only be behind a receipt, but this upload may be from before the truck had one.

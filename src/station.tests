@@ -204,6 +204,17 @@ test "a save from an earlier visit doesn't make a station take over while it's s
   expect station.finish_write(truck, state_with(10), 0s) == []
 }
 
+test "a session that's overtaken by an earlier one's save catches up from the disk" {
+  var station = new_station()
+  _ = station.hear_upload(Upload { ..hello(), readings: readings(0, 10) }, 0s)
+  expect station.hear_upload(hello(), 20s) == [reply(1, :local, 0)]
+
+  _ = station.finish_write(truck, state_with(10), 21s)
+  receipt = receipt_for(10, at: here)
+  expect station.hear_upload(Upload { ..hello(), receipt }, 22s)
+    == [:reply(truck, Status { visit: 1, source: :local, counted: 10, receipt })]
+}
+
 test "a trip's last state is written once, however often the truck asks" {
   var station = new_station()
   last = Upload { ..hello(), readings: readings(0, 3), final_count: 3 }

@@ -142,9 +142,10 @@ pub fn Truck.hear(edit self, status: Status) -> Bool {
     @backlogs[at].receipt == before.receipt or @backlogs[at].receipt == status.receipt
   }
 
-  if @is_idle() { return false }
+  // A receipt from an earlier visit is true, but it's too late to discard on it: this visit's
+  // station may be taking over with a state that needs those readings resent.
+  if @is_idle() or status.visit != @visit { return false }
 
-  // A receipt stays true, so one from an earlier visit is as good as any.
   if status.receipt is some(receipt) { @backlogs[@finished_count].confirm(receipt) }
   if @final_count() is not none and @backlogs[@finished_count].kept.is_empty() {
     @finished_count += 1
@@ -152,8 +153,6 @@ pub fn Truck.hear(edit self, status: Status) -> Bool {
     @begin_visit(@station)
     return not @is_idle()
   }
-
-  if status.visit != @visit { return false }
 
   // The count may go down, since a station that drops a session forgets what it hadn't saved.
   @counted = status.counted

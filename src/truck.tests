@@ -45,12 +45,12 @@ test "readings that were counted but not saved are resent to the next station" {
   expect truck.upload().readings == readings(7, 10) and truck.resent_count == 3
 }
 
-test "a late reply from the last station gives its receipt, but doesn't take over" {
+test "a late reply from the last station doesn't take over, or discard what the next may need" {
   var truck = truck_with(10)
   late = Status { ..truck.status(10), receipt: receipt_for(4) }
   truck.come_near(StationId(1))
   expect not truck.hear(late)
-  expect truck.upload().readings == [] and truck.backlogs[0].discarded == 4
+  expect truck.upload().readings == [] and truck.backlogs[0].discarded == 0
 }
 
 test "the next trip waits until the last one is wholly confirmed" {
