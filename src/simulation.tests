@@ -3,6 +3,7 @@ import ./memory { Outcome }
 import ./random_mine { random_mine }
 import ./scenario
 import ./scenario_file { DeadZone, Link }
+import ./turns { Exit }
 
 // A pit and a fork that leads to a crusher and a dump. At 36 km/h each road takes a minute, so a
 // trip that starts at 0 comes near the fork at 31 s, and near the next station at 91 s.
@@ -254,6 +255,14 @@ test "a receipt that's still under way at a handover doesn't undo the takeover" 
   // So the trip goes on without the pit, and the crusher gets a copy too.
   in_time: Takeover? = Takeover { source: :prepared, delay: 800ms }
   expect checked_run(plan).takeovers()[2..] == [in_time, in_time]
+}
+
+test "a turn is learned even if the next trip begins before the truck can report it" {
+  // The radio only comes back at the crusher itself, in the second that the truck starts back.
+  var plan = mine([trip("pit fork crusher"), trip("crusher fork pit")])
+  plan.trips[0].legs[1].dead_zones = [DeadZone { from_metres: 250, to_metres: 600 }]
+  expect checked_run(plan).stations[1].turns.exits_after(StationId(0))
+    == [Exit { to: StationId(2), times_seen: 1 }]
 }
 
 test "a radio that repeats and reorders messages isn't flooded" {
