@@ -295,6 +295,63 @@ test "repeated messages never make the traffic grow with time, in any mine" (see
   }
 }
 
+// How often trucks went each way: from a station or a trip's start, through one, and on to another.
+type TurnCounts = Map<(StationId?, StationId, StationId), Int>
+
+// Reads the turns from the trips' routes. Each road that's driven has one handover.
+fn Simulation.driven_turns(self, counts_for: fn(Handover) -> Bool) -> TurnCounts {
+  var counts = Map<(StationId?, StationId, StationId), Int>()
+  for id, one in @scenario.trips {
+    handovers = @handovers.filter(handover => handover.trip == TripId(id))
+    for at, leg in one.legs {
+      way_in = one.legs.get(at - 1)?.from
+      if counts_for(handovers[at]) { counts.increment((way_in, leg.from, leg.to)) }
+    }
+  }
+
+  counts
+}
+
+fn Simulation.learned_turns(self) -> TurnCounts {
+  var counts = Map<(StationId?, StationId, StationId), Int>()
+  for station in @stations {
+    for way_in, exits in station.turns.exits {
+      for exit in exits { counts[(way_in, station.id, exit.to)] = exit.times_seen }
+    }
+  }
+
+  counts
+}
+
+// News of a turn can't be lost or overtaken here, though it may be slow or repeated.
+fn mine_with_sure_links(seed: Int) -> Scenario {
+  var plan = random_mine(seed)
+  plan.outages = []
+  plan.radio = Link { ..plan.radio, jitter_ms: 0, loss_percent: 0 }
+  plan.backhaul = Link { ..plan.backhaul, jitter_ms: 0, loss_percent: 0 }
+  plan
+}
+
+test "over sure links and with no gaps, stations learn just the turns that were driven" (
+  seed: u32,
+) {
+  set_time_limit(120s)
+  var plan = mine_with_sure_links(seed)
+  plan.gaps = []
+  simulation = run(plan, seed)
+  expect simulation.learned_turns() == simulation.driven_turns(_ => true)
+}
+
+test "over sure links, a gap hides a turn only if its handover is missed" (seed: u32) {
+  set_time_limit(120s)
+  simulation = run(mine_with_sure_links(seed), seed)
+  learned = simulation.learned_turns()
+  driven = simulation.driven_turns(_ => true)
+  heard = simulation.driven_turns(handover => handover.takeover is not none)
+  expect heard.all((turn, count) => count <= (learned.get(turn) else 0))
+  expect learned.all((turn, count) => count <= (driven.get(turn) else 0))
+}
+
 test "the rules hold in any mine, however bad its network" (seed: u32) {
   set_time_limit(120s)
   _ = checked_run(random_mine(seed), seed)
