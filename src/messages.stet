@@ -18,8 +18,9 @@ pub data Upload {
   truck: TruckId,
   visit: Visit,
   trip: TripId,
-  receipt: Receipt? = none,  // The truck has discarded what this covers.
-  turn: Turn? = none,        // How it came here, unless its trip began here.
+  receipt: Receipt? = none,      // The truck has discarded what this covers.
+  came_from: StationId? = none,  // The station before this one, unless its trip began here.
+  turn: Turn? = none,            // The truck's latest, which may be from an earlier trip.
   readings: List<Reading> = [],
   final_count: Size? = none,  // How many readings there are, once the trip has ended.
 }

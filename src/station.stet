@@ -173,7 +173,7 @@ fn Station.open_session(edit self, upload: Upload, now: Duration) {
   // A trip that's under way is prepared for along as many of the likeliest turns as policy allows.
   claim if @memory.sessions.get(upload.truck) is some(session) {
     if upload.final_count is none {
-      @turns.are_likeliest(session.guesses, upload.turn?.at, @policy.copies)
+      @turns.are_likeliest(session.guesses, upload.came_from, @policy.copies)
     } else {
       session.guesses.is_empty()
     }
@@ -183,7 +183,7 @@ fn Station.open_session(edit self, upload: Upload, now: Duration) {
 
   // A trip that has ended only has to be drained, so it isn't worth preparing for.
   copies = if upload.final_count is none { @policy.copies } else { 0 }
-  guesses = @turns.likeliest(upload.turn?.at, copies)
+  guesses = @turns.likeliest(upload.came_from, copies)
   _ = @memory.open_session(upload.truck, Session.new(upload, state, source, guesses, now))
 }
 

@@ -159,8 +159,7 @@ test "copies go along as many turns as policy says, most seen first, with each t
 
 test "nothing is prepared for a trip that has ended, or from another way in's turns" {
   var station = station_that_saw([2])
-  turn = Turn { from: none, at: behind, to: here, visit: 1 }
-  upload = each(Upload { ..hello(), final_count: 5 }, Upload { ..hello(), turn })
+  upload = each(Upload { ..hello(), final_count: 5 }, Upload { ..hello(), came_from: behind })
   expect station.hear_upload(upload, 0s).last() == reply(1, :local, 0)
 }
 

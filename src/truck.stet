@@ -16,6 +16,7 @@ pub type Truck {
   pub readonly finished_count: Size = 0,
   pub readonly is_driving: Bool = false,
   pub readonly resent_count: Size = 0,
+  came_from: StationId? = none,
   turn: Turn? = none,
   counted: Size? = none,       // How many readings this visit's station last said that it has.
   most_counted: Size? = none,  // The most that it has said.
@@ -67,13 +68,14 @@ pub fn Truck.start_trip(edit self, trip: TripId, station: StationId) {
   if station != @station { @begin_visit(station) }
   @backlogs.push(Backlog.new(trip))
   @is_driving = true
-  @turn = none
+  @came_from = none
 }
 
 pub fn Truck.come_near(edit self, station: StationId) {
   left = @station
   @begin_visit(station)
-  @turn = Turn { from: @turn?.at, at: left, to: station, visit: @visit }
+  @turn = Turn { from: @came_from, at: left, to: station, visit: @visit }
+  @came_from = left
 }
 
 pub fn Truck.record(edit self, sample: Sample, ends_trip: Bool) {
@@ -120,6 +122,7 @@ pub fn Truck.upload(edit self) -> Upload {
     visit: @visit,
     trip: backlog.trip,
     receipt: backlog.receipt,
+    came_from: @came_from,
     turn: @turn,
     final_count: @final_count(),
   }

@@ -80,9 +80,15 @@ test "a truck tells each station the turn that brought it there" {
   expect truck.upload().turn
     == Turn { from: StationId(0), at: StationId(1), to: StationId(2), visit: 2 }
 
+  // A new trip has no way in, but the last one's final turn may not have been heard yet.
+  arrival = truck.upload()
   truck.record(sample, ends_trip: true)
   truck.start_trip(other_trip, StationId(2))
-  expect truck.upload().turn is none
+  expect arrival.came_from == StationId(1) and truck.upload().came_from is none
+  expect truck.upload().turn == arrival.turn
+
+  truck.come_near(StationId(1))
+  expect truck.upload().turn == Turn { from: none, at: StationId(2), to: StationId(1), visit: 3 }
 }
 
 test "a new trip's readings aren't counted as resent" {
