@@ -39,6 +39,7 @@ pub type Memory {
 
   // Every copy that it has accepted is still here, or is counted under one outcome.
   claim @prepared_count == @copies.size + @outcomes.values().sum()
+  claim every method except [session, hold_copy] { @prepared_count == old @prepared_count }
 
 pub fn Memory.new(capacity: Size) -> Memory { Memory { capacity } }
 
@@ -111,6 +112,12 @@ pub fn Memory.hold_copy(edit self, take preparation: Preparation, now: Duration)
   claim every truck, held in old @copies {
     @copies.has(truck) or held.preparation.times_seen < old preparation.times_seen
   }
+
+  // It gives up a copy only to make room for a new one, and counts each one that it takes in.
+  spec is_new = not (old @copies).has(old preparation.truck)
+  claim every truck, _ in old @copies { @copies.has(truck) or (is_new and old @is_full()) }
+  claim @prepared_count
+    == old @prepared_count + if is_new and @copies.has(old preparation.truck) { 1 } else { 0 }
 
   claim @copies.has(old preparation.truck)
     or (old @is_full() and every _, held in old @copies {

@@ -219,8 +219,10 @@ pub fn Station.hear_note(edit self, note: Note, now: Duration) -> List<Action> {
     identical(@turns, old @turns)
   }
 
+  // It never forgets what it has counted, and never takes other news for counted.
   claim every truck: TruckId, turn: Turn {
-    if (old self).has_counted(truck, turn) { @has_counted(truck, turn) }
+    is_covered = note is :turned(sender, news) and sender == truck and turn.visit <= news.visit
+    @has_counted(truck, turn) == ((old self).has_counted(truck, turn) or is_covered)
   }
 
   @expire(now)
