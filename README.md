@@ -57,11 +57,13 @@ or reordered (src/simulation.stet):
 - A run can't end until every trip has been driven and confirmed. The report is then given one state
   for each trip, which has counted all of that trip's readings, in order, once each, and no others.
   Its distance, haulage and tire figures come from just those readings.
-- A station's sessions and copies together never exceed the memory that the mine gives it.
+- A station's sessions and copies together never exceed the memory that the mine gives it. Unfinished
+  saves don't count toward that.
 
-These proofs begin at the parsed mine and at the samples that the sensors hand over, which
-`Simulation.drive_on` notes in a history that only proofs see (src/history.stet). They stop at the
-states that the report is given. They don't show that a run ends, or that it never panics.
+These proofs begin at the parsed mine, and take the simulated sensors' word for each sample and for
+when a trip has ended. `Simulation.drive_on` notes the samples in a history that only proofs see
+(src/history.stet). The proofs stop at the states that the report is given. They don't show that a
+run ends, or that it never panics.
 
 **Proved of each station:**
 - News of a turn adds one to that turn's count and to no other, unless it or a later turn of that
@@ -69,8 +71,9 @@ states that the report is given. They don't show that a run ends, or that it nev
 - For a trip that's under way, it chooses as many different turns as its policy allows, and never
   passes over one for another that was seen less often. Each round of copies goes along all of the
   session's turns, with their counts.
-- When memory needs room, it gives up just one copy, for the least seen turn. Storing a copy never
-  pushes out a session, and memory refuses a copy only if it's full and holds none for a rarer turn.
+- A copy is pushed out only when memory is full, and then just one, for the least seen turn. Storing
+  a copy never pushes out a session, and memory refuses a copy only if it's full and holds none for a
+  rarer turn.
 - Every copy that it accepts is still held, or is counted under exactly one outcome.
 
 **Checked as it runs,** with a panic if one fails: that a fetch finds a saved state, that a truck isn't
@@ -78,7 +81,10 @@ asked to discard or skip more readings than it took, and that a finished trip ha
 
 **Only tested,** on scripted mines and on random ones with bad networks, gaps and outages:
 - That every run ends, with no copy left uncounted, and that one station takes over at a time.
-- That trucks report the right turns, and that stations get the file's policy.
+- That a station which takes over without a fetch doesn't need one later in that session.
+- That repeated messages don't make the traffic grow with time.
+- That stations learn the turns that were driven, unless a gap or a bad link hides one or the power
+  is out, and that they get the file's policy.
 - When states are saved, sent ahead and expired, that copies which come too late are ignored, and
   which outcome a copy gets.
 - The simulated world: the sensors, the links, that dead zones, gaps and outages silence the radio,
