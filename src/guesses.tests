@@ -1,0 +1,117 @@
+// Which row of the printed report a copy goes in, when its truck goes on without it.
+import json
+import ./audit { checked_run }
+import ./report
+import ./scenario { Scenario }
+import ./scenario_file { GapEntry, Link, MineFile, Name, RoadEntry, StationEntry, TripEntry }
+import ./simulation { Simulation }
+
+fn trip(truck: Name, start: Int, route: Str) -> TripEntry {
+  TripEntry { truck, start, route: route.words().map(name => Name(name)), load_tonnes: 200 }
+}
+
+fn gap(station: Name, from: Int, until: Int) -> GapEntry { GapEntry { station, from, until } }
+
+// A mine with just the stations and roads that these trips need. Each road takes 72 seconds.
+fn mine(trips: List<TripEntry>, gaps: List<GapEntry> = []) -> Scenario {
+  var names = List<Name>(), roads = List<RoadEntry>()
+  for one in trips {
+    for at, to in one.route {
+      names.push_unique(to)
+      from = one.route.get(at - 1) else continue
+      road = RoadEntry { from: min(from, to), to: max(from, to), metres: 600 }
+      roads.push_unique(road)
+    }
+  }
+
+  file = MineFile {
+    stations: names.map(name => StationEntry { name }),
+    roads,
+    trips,
+    gaps,
+    radio: Link { delay_ms: 10, jitter_ms: 0 },
+    backhaul: Link { delay_ms: 200, jitter_ms: 0 },
+  }
+
+  scenario.parse(json.encode(file)) catch e { panic("{e.message}") }
+}
+
+fn preparations_of(run: Simulation) -> Text {
+  rest = report.summary(run).cut_text("Preparations\n").1 else panic("it's always printed")
+  rest.cut_text("\n\n").0
+}
+
+// The rows of Preparations that aren't 0.
+fn rows(plan: Scenario) -> Text {
+  lines = preparations_of(checked_run(plan)).lines().map(line => line.words().list().join(" "))
+  lines.filter(line => not line.ends_with(" 0")).join(", ")
+}
+
+test "on a road with no fork, a copy that's passed in a gap isn't a wrong guess" {
+  route = "pit ramp crusher"
+  trips = [trip("T1", 0, route), trip("T2", 200, route), trip("T3", 400, route)]
+  expect preparations_of(checked_run(mine(trips, [gap("ramp", 200, 600)]))).lines() == [
+    "  prepared             2",
+    "  used                 0",
+    "  wasted               2",
+    "    wrong guess        0",
+    "    passed unused      2",
+    "    stale on arrival   0",
+    "    evicted for room   0",
+    "    expired            0",
+    "    lost in an outage  0",
+  ]
+}
+
+test "at a fork, the copy on the road that was taken is passed, and the other is wrong" {
+  trips = [
+    trip("T1", 0, "pit fork crusher park"),
+    trip("T2", 300, "pit fork dump"),
+    trip("T3", 600, "pit fork crusher park"),
+  ]
+  expect rows(mine(trips, [gap("crusher", 600, 900)]))
+    == "prepared 5, used 2, wasted 3, wrong guess 1, passed unused 1, expired 1"
+}
+
+test "a guess is right even if no station hears of the turn" {
+  (out, back) = ("pit ramp bend crusher", "crusher bend ramp pit")
+  trips = [trip("T1", 0, out), trip("T1", 250, back), trip("T2", 600, out), trip("T2", 850, back)]
+  expect rows(mine(trips, [gap("ramp", 600, 840), gap("bend", 600, 840)]))
+    == "prepared 4, used 3, wasted 1, passed unused 1"
+}
+
+test "a guess is wrong if the trip ends at the sender, even if the next trip goes that way" {
+  trips = [
+    trip("T1", 0, "pit ramp crusher"),
+    trip("T2", 200, "pit ramp"),
+    trip("T2", 272, "ramp crusher"),
+  ]
+  expect rows(mine(trips)) == "prepared 2, used 1, wasted 1, wrong guess 1"
+}
+
+test "a guess is wrong if the truck gets there only by way of another station" {
+  trips = [trip("T1", 0, "pit ramp crusher"), trip("T2", 200, "pit bypass ramp crusher")]
+  expect rows(mine(trips, [gap("bypass", 200, 500), gap("ramp", 200, 500)]))
+    == "prepared 1, wasted 1, wrong guess 1"
+}
+
+test "a right guess that expires is counted as expired" {
+  trips = [trip("T1", 0, "pit ramp crusher"), trip("T2", 200, "pit ramp crusher")]
+  expect rows(mine(trips, [GapEntry { truck: "T2", from: 230, until: 1000 }]))
+    == "prepared 1, wasted 1, expired 1"
+}
+
+test "a route that passes the sender twice has each copy judged by its own pass" {
+  route = each("pit fork dump fork crusher park", "pit fork crusher fork dump")
+  lessons = ["pit fork crusher", "dump fork crusher", "crusher fork crusher"]
+  trips = List.filled_by(3, at => trip("T1", at * 200, lessons[at])) + [trip("T2", 600, route)]
+
+  // The fork sends the crusher a copy on both passes, and the truck goes that way on one of them.
+  expect rows(mine(trips, [gap("crusher", 600, 1000)]))
+    == "prepared 3, used 1, wasted 2, wrong guess 1, passed unused 1"
+}
+
+test "a right guess that's still held when the truck comes on a later trip was passed unused" {
+  trips = [trip("T1", 0, "pit ramp"), trip("T2", 200, "pit ramp"), trip("T2", 272, "dump ramp")]
+  expect rows(mine(trips, [gap("ramp", 200, 280)])) == "prepared 1, wasted 1, passed unused 1"
+}
