@@ -1,8 +1,12 @@
 // Which row of the printed report a copy goes in, when its truck goes on without it.
 import json
+import random
 import ./audit { checked_run }
+import ./guess_model { PlainGuesses, plain_guesses }
+import ./ids { StationId }
+import ./random_mine { random_mine }
 import ./report
-import ./scenario { Scenario }
+import ./scenario { Gap, Scenario, Trip }
 import ./scenario_file { GapEntry, Link, MineFile, Name, RoadEntry, StationEntry, TripEntry }
 import ./simulation { Simulation }
 
@@ -114,4 +118,46 @@ test "a route that passes the sender twice has each copy judged by its own pass"
 test "a right guess that's still held when the truck comes on a later trip was passed unused" {
   trips = [trip("T1", 0, "pit ramp"), trip("T2", 200, "pit ramp"), trip("T2", 272, "dump ramp")]
   expect rows(mine(trips, [gap("ramp", 200, 280)])) == "prepared 1, wasted 1, passed unused 1"
+}
+
+// Returns the figure in this row of Preparations.
+fn figure(run: Simulation, label: Str) -> Int? {
+  line = try preparations_of(run).lines().first_where(line => line.trim().starts_with(label))
+  line.trim().trim_prefix(label).trim().to_int()
+}
+
+// Stations only guess once they've seen some traffic, and a truck only passes a copy in a gap. So
+// this drives each trip of a random mine three times, and adds many short gaps.
+fn busy_mine(seed: Int) -> Scenario {
+  var plan = random_mine(seed), rng = random.new(seed)
+  plan.trips = plan.trips.flat_map(one => {
+    List.filled_by(3, lap => Trip { ..one, start: one.start + 200s * lap })
+  })
+
+  for _ in 0..20 {
+    from = Duration.from_seconds(rng.below(800))
+    station = StationId(rng.below(plan.stations.size))
+    plan.gaps.push(Gap { from, until: from + 60s, station, truck: none })
+  }
+
+  plan
+}
+
+fn expect_true_guesses(plan: Scenario, seed: Int) -> PlainGuesses {
+  run = simulation.run(plan, seed)
+  truth = plain_guesses(plan, seed)
+  expect figure(run, "wrong guess") == truth.wrong
+  expect figure(run, "passed unused") == truth.passed
+  truth
+}
+
+test "in any mine, a guess is reported as wrong only if its trip didn't go there next" (seed: u32) {
+  set_time_limit(120s)
+  _ = expect_true_guesses(busy_mine(seed), seed)
+}
+
+test "busy mines have plenty of guesses of both kinds" {
+  set_time_limit(120s)
+  truths = List.filled_by(100, seed => expect_true_guesses(busy_mine(seed), seed))
+  expect truths.sum(truth => truth.wrong) >= 50 and truths.sum(truth => truth.passed) >= 50
 }
