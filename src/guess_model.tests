@@ -40,7 +40,7 @@ fn note_next_stops(edit next_stops: NextStops, run: Simulation) {
 
 // One event withdraws at most one copy. Any others that went with it expired, so they're older.
 fn withdrawn_between(before: Memory, after: Memory) -> Preparation? {
-  count = after.count_of(:wrong_guess) - before.count_of(:wrong_guess)
+  count = after.count_of(:withdrawn) - before.count_of(:withdrawn)
   if count == 0 { return none }
   expect count == 1
 

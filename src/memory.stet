@@ -2,7 +2,7 @@
 // truck that's here, or a prepared copy, for one that may be coming.
 import ./analysis { TripState }
 import ./history { History }
-import ./ids { TruckId }
+import ./ids { TripId, TruckId }
 import ./messages { Preparation, Upload, Visit }
 import ./session { Session }
 
@@ -12,10 +12,11 @@ const session_lifetime = 10s
 // A copy has to outlast a dead zone, but not forever, since the note that withdraws it may be lost.
 pub const copy_lifetime = 10m
 
-// How a prepared copy ends.
+// How a prepared copy ends. One is withdrawn when its truck is known to have gone on without it,
+// which doesn't say whether the guess was wrong.
 pub table Outcome | label: Str {
   used            | "used"
-  wrong_guess     | "wrong guess"
+  withdrawn       | "withdrawn"
   stale           | "stale on arrival"
   evicted         | "evicted for room"
   expired         | "expired"
@@ -32,6 +33,9 @@ pub type Memory {
   pub readonly prepared_count: Size = 0,
   pub readonly refused_count: Size = 0,
   pub readonly outcomes: Map<Outcome, Size> = Map(),
+
+  // The trip and visit that each withdrawn copy came from. Only the report reads this.
+  pub readonly withdrawn: List<(TripId, Visit)> = [],
 }
   // It's never overfilled, and `peak` doesn't understate how full it has been.
   claim @sessions.size + @copies.size <= @peak <= @capacity
@@ -39,6 +43,7 @@ pub type Memory {
 
   // Every copy that it has accepted is still here, or is counted under one outcome.
   claim @prepared_count == @copies.size + @outcomes.values().sum()
+  claim @withdrawn.size == @count_of(:withdrawn)
   claim every method except [session, hold_copy] { @prepared_count == old @prepared_count }
 
 pub fn Memory.new(capacity: Size) -> Memory { Memory { capacity } }
@@ -56,6 +61,11 @@ fn Memory.is_full(self) -> Bool { @sessions.size + @copies.size == @capacity }
 
 fn Memory.end_copy(edit self, truck: TruckId, outcome: Outcome) {
   require @copies.has(truck)
+
+  if outcome == :withdrawn {
+    preparation = @copies[truck].preparation
+    @withdrawn.push((preparation.state.trip, preparation.visit))
+  }
 
   @copies.swap_remove(truck)
   @outcomes.get_or_insert(outcome, 0) += 1
@@ -158,7 +168,7 @@ pub fn Memory.take_copy(edit self, upload: Upload) -> Found {
   held = @copies.get(upload.truck) else return :nothing
   state = held.preparation.state
   if state.trip != upload.trip {
-    @end_copy(upload.truck, :wrong_guess)
+    @end_copy(upload.truck, :withdrawn)
     :nothing
   } else if state.count < upload.discarded() {
     @end_copy(upload.truck, :stale)
@@ -176,7 +186,7 @@ pub fn Memory.drop_before(edit self, truck: TruckId, visit: Visit) {
   }
 
   if @copies.get(truck) is some(held) and held.preparation.visit < visit {
-    @end_copy(truck, :wrong_guess)
+    @end_copy(truck, :withdrawn)
   }
 }
 

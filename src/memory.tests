@@ -56,7 +56,7 @@ test "a copy is no use if it lacks a discarded reading, or is for another trip" 
   for truck in 0..2 { memory.hold_copy(copy_for(truck), 0s) }
   expect memory.take_copy(arrival(0, discarded: 11)) == :stale
   expect memory.take_copy(Upload { truck: TruckId(1), visit: 2, trip: other_trip }) == :nothing
-  expect memory.count_of(:stale) == 1 and memory.count_of(:wrong_guess) == 1
+  expect memory.count_of(:stale) == 1 and memory.count_of(:withdrawn) == 1
 }
 
 test "a copy expires ten minutes after it was last refreshed" {

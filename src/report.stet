@@ -1,5 +1,6 @@
 // What the command prints about a finished run.
 import unicode
+import ./guesses
 import ./ids { TripId }
 import ./memory { Outcome }
 import ./messages { Source }
@@ -128,7 +129,15 @@ fn preparations(run: Simulation) -> Text {
     ["wasted", "{prepared - used}"],
   ]
   for outcome in Outcome.all {
-    if outcome != :used { rows.push(["  {outcome.label}", "{count_of(run, outcome)}"]) }
+    match outcome {
+      :used => {}
+      :withdrawn => {
+        judged = guesses.judge(run)
+        rows.push(["  wrong guess", "{judged.wrong}"])
+        rows.push(["  passed unused", "{judged.passed_unused}"])
+      }
+      else => rows.push(["  {outcome.label}", "{count_of(run, outcome)}"])
+    }
   }
 
   section("Preparations", 1, rows)

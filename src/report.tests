@@ -1,4 +1,5 @@
 // These tests read the printed report back, and work each figure out again from the run.
+import ./guess_model { plain_guesses }
 import ./model { plain_totals, steps_of }
 import ./random_mine { random_mine }
 
@@ -30,12 +31,14 @@ fn plain_delays(run: Simulation) -> List<Text> {
   lines + ["missed {run.handovers.count(handover => handover.takeover is none)} - - -"]
 }
 
-const wastes: List<Outcome> = [:wrong_guess, :stale, :evicted, :expired, :lost_power]
+const wastes: List<Outcome> = [:withdrawn, :stale, :evicted, :expired, :lost_power]
 
-fn plain_preparations(run: Simulation) -> List<Text> {
+fn plain_preparations(run: Simulation, seed: Int) -> List<Text> {
   used = run.stations.sum(station => station.memory.outcomes.get(:used) else 0)
-  var wasted = 0, details = List<Text>()
-  for waste in wastes {
+  truth = plain_guesses(run.scenario, seed)
+  var wasted = truth.wrong + truth.passed
+  var details: List<Text> = ["wrong guess {truth.wrong}", "passed unused {truth.passed}"]
+  for waste in wastes.filter(waste => waste != :withdrawn) {
     count = run.stations.sum(station => station.memory.outcomes.get(waste) else 0)
     wasted += count
     details.push("{waste.label} {count}")
@@ -127,7 +130,7 @@ fn expect_true_report(run: Simulation, seed: Int) {
   report = summary(run)
   expect lines_of(report, "Trips") == plain_trips(run, seed)
   expect lines_of(report, "Handover delays") == plain_delays(run)
-  expect lines_of(report, "Preparations") == plain_preparations(run)
+  expect lines_of(report, "Preparations") == plain_preparations(run, seed)
   expect lines_of(report, "Stations") == plain_stations(run)
   expect lines_of(report, "Turns learned at forks") == plain_turns(run)
   expect lines_of(report, "Traffic") == plain_traffic(run)

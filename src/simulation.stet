@@ -8,7 +8,7 @@ import ./drive { Drive }
 import ./history { History }
 import ./ids { StationId, TripId, TruckId }
 import ./memory { copy_lifetime }
-import ./messages { Note, Source, Status, Upload }
+import ./messages { Note, Source, Status, Upload, Visit }
 import ./network { Channel, Gaps }
 import ./scenario { Gap, Scenario, Trip }
 import ./station { Action, Station }
@@ -38,6 +38,7 @@ spec fn Event.is_true_to(self, history: History) -> Bool {
 pub data Handover {
   trip: TripId,
   from: StationId,
+  from_visit: Visit,  // A route may pass a station more than once.
   to: StationId,
   at: Duration,
   takeover: Takeover? = none,  // It stays none if the truck moves on first.
@@ -282,6 +283,7 @@ fn Simulation.drive_on(edit self, id: TruckId) {
     @handovers.push(Handover {
       trip: drive.id,
       from: vehicle.truck.station,
+      from_visit: vehicle.truck.visit,
       to: step.near,
       at: @agenda.now,
     })

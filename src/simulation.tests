@@ -1,4 +1,5 @@
 import ./audit { checked_run }
+import ./guesses
 import ./memory { Outcome }
 import ./random_mine { random_mine }
 import ./scenario
@@ -143,14 +144,16 @@ test "with one copy, a truck on the rarer turn fetches, and the wrong guess is w
   ]
   simulation = checked_run(mine(in_turn(routes), `, "copies": 1`))
   expect simulation.takeovers()[6..] == [prepared, prepared, prepared, fetched]
-  expect simulation.outcomes(:wrong_guess) == [0, 0, 1, 2]
+  expect simulation.outcomes(:withdrawn) == [0, 0, 1, 2]
+  expect guesses.judge(simulation).wrong == 3
 }
 
 test "with two copies, either turn is ready, and one copy is wasted each time" {
   routes = ["pit fork dump", "pit fork crusher", "pit fork crusher", "pit fork dump"]
   simulation = checked_run(mine(in_turn(routes)))
   expect simulation.takeovers()[4..] == [prepared, prepared, prepared, prepared]
-  expect simulation.outcomes(:wrong_guess) == [0, 0, 1, 2]
+  expect simulation.outcomes(:withdrawn) == [0, 0, 1, 2]
+  expect guesses.judge(simulation).wrong == 3
 }
 
 test "a full station keeps the copy for the turn that was seen more, whichever came first" {
@@ -166,7 +169,8 @@ test "a full station keeps the copy for the turn that was seen more, whichever c
 
 test "a trip that stops short withdraws its copies" {
   simulation = checked_run(mine(in_turn(["pit fork crusher", "pit fork"])))
-  expect simulation.outcomes(:wrong_guess) == [0, 0, 1, 0]
+  expect simulation.outcomes(:withdrawn) == [0, 0, 1, 0]
+  expect guesses.judge(simulation).wrong == 1
 }
 
 test "a copy that the truck never reaches by radio expires" {

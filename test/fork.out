@@ -18,6 +18,7 @@ Preparations
   used                 3
   wasted               1
     wrong guess        1
+    passed unused      0
     stale on arrival   0
     evicted for room   0
     expired            0
