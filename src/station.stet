@@ -320,7 +320,9 @@ fn Station.serve(edit self, truck: TruckId) -> List<Action> {
   }
 
   if session.start_copy(confirming: receipt?.count else 0) is some(state) {
-    for guess in session.guesses {
+    for at, guess in session.guesses {
+      invariant copied_along(actions) == session.guesses[..at]
+
       preparation = Preparation { truck, visit, state, times_seen: guess.times_seen }
       actions.push(:tell(guess.to, :prepare(preparation)))
     }
