@@ -32,7 +32,9 @@
 4. Copies go to the turns that were observed most often, and a copy never pushes out a truck that's
    being served.
 5. Once the gaps and outages end, every trip finishes, however wrong the guesses were.
-6. Every preparation is reported, as used or as wasted.
+6. Every preparation is counted in exactly one row, as used or under wasted.
+7. A copy that was sent to the station where its trip really went next is never reported as a wrong
+   guess, whatever the gaps, outages and losses.
 
 ## Other rules that a user would notice
 - A truck is near the station behind it for the first half of a road, and the one ahead after that.

@@ -46,6 +46,15 @@ brackets are defaults, and only the first three fields are required.
   copy` if the station's own disk had enough, or the truck had discarded nothing.
 - A **preparation** is a copy that a station took into memory, however often it was then refreshed.
   `refused` counts the messages that offered a copy when there was no room.
+- A copy is withdrawn when its station learns that the trip has gone on, or ended, without it. It's
+  then in one of two rows, by where the truck really drove, whether or not any station heard it:
+  - `passed unused` if the guess was right: on that trip, the very next station that the truck came
+    near after the sender was the one with the copy. A gap there is the usual cause.
+  - `wrong guess` otherwise. That includes a truck that got there only by way of another station, and
+    a trip that ended at the sender, even if the truck's next trip went that way.
+
+  If a route passes the sender more than once, each copy is judged by the pass that sent it. A copy
+  that's used, stale, evicted, expired or lost in an outage is in that row, right or wrong.
 
 ## What's proved, and what's tested
 **Proved of the whole mine,** whatever its gaps and outages, and however messages are lost, repeated
@@ -74,7 +83,9 @@ run ends, or that it never panics.
 - A copy is pushed out only when memory is full, and then just one, for the least seen turn. Storing
   a copy never pushes out a session, and memory refuses a copy only if it's full and holds none for a
   rarer turn.
-- Every copy that it accepts is still held, or is counted under exactly one outcome.
+- Every copy that it accepts is still held, or is counted under exactly one outcome. The counts of
+  wrong guesses and passed copies add up to the withdrawn ones. Which of the two a copy is, is only
+  tested.
 
 **Checked as it runs,** with a panic if one fails: that a fetch finds a saved state, that a truck isn't
 asked to discard or skip more readings than it took, and that a finished trip has a receipt.
@@ -87,6 +98,8 @@ asked to discard or skip more readings than it took, and that a finished trip ha
   is out, and that they get the file's policy.
 - When states are saved, sent ahead and expired, that copies which come too late are ignored, and
   which outcome a copy gets.
+- That a withdrawn copy is reported as a wrong guess just when its trip didn't go there next. Both
+  rows are compared with a slow model that reads the trips' routes.
 - The simulated world: the sensors, the links, that dead zones, gaps and outages silence the radio,
   that a power cut loses an unfinished save, and how handovers are timed.
 - The file reader and the report. Every printed figure is compared with a plain version's, on 100
