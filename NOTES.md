@@ -1,29 +1,7 @@
 # Notes
 
 ## Open questions about the spec
-- **Where do readings come from?** The spec gives the program roads, trips and gaps, but no
-  readings. So simulated sensors make one a second, from the trip's load and the seed.
-- **What is station memory measured in?** Every trip state is the same size, so it's a number of
-  trip states. Saved states are on a disk, which has no limit and is never cleared.
-- **What can a saved state survive?** The spec doesn't say why states are saved. Here a station can
-  lose power, which empties its memory and leaves its disk. A disk never fails, so a state is saved
-  at just one station before it's confirmed.
-- **Do unfinished saves take up memory?** Here they don't, so with slow saves a station that has room
-  for one state may be writing dozens. Otherwise saves would have to wait their turn.
-- **Should a truck wait for a station that's down?** With no usable copy it waits for the station that
-  has its saved state, however long that takes. It holds its room meanwhile, so at a full station
-  other trucks wait too. It could give up its room, or states could be saved at two stations.
-- **Must every turn be counted?** A turn is missed if its news is lost, if news of that truck's later
-  turn at that station overtakes it, or if the truck turns again before any station has heard it. So
-  gaps beyond a fork can hide its busiest turn. Otherwise trucks would keep turns until confirmed.
-- **Should old turns fade?** They don't. With one copy, a fork that has seen 20 trucks go one way
-  guesses wrong for the next 20 or so after the traffic moves.
-- **What counts as wasted?** A withdrawn copy is a wrong guess, even if the truck did pass by, in a
-  gap. A copy is used once a session starts from it, even if the truck never hears that. A wrong
-  guess that nobody withdraws keeps its room, and counts as expired. That happens if the withdrawal is
-  lost, or if a trip ends after its last station has dropped the session that sent the copies.
-- **Does a station ever fail for good?** An outage has to end, and each second of a truck's wait is
-  simulated. So a wait of a year takes a second or two for each truck, or more if it's in contact.
+None.
 
 ## Rules that must always hold
 1. Every reading counts once, toward the trip it was taken on, whatever stations handled it.
@@ -37,6 +15,16 @@
    guess, whatever the gaps, outages and losses.
 
 ## Other rules that a user would notice
+The owner has settled these six. README.md gives the limits that follow from them.
+- Sensors are simulated. They make one reading a second, from the trip's load and the seed.
+- Memory is counted in trip states, and unfinished saves take none.
+- Disks never fail, and every outage ends. So a state is saved at just one station before it's
+  confirmed.
+- A truck that waits for a station that's down keeps its room.
+- Stations learn only the turns that they get news of, and counts don't fade.
+- A copy is used once a session starts from it, and one that nobody withdraws is expired.
+
+The rest are the program's own choices.
 - A truck is near the station behind it for the first half of a road, and the one ahead after that.
 - A road takes a whole number of seconds, and at least two. A station is never inside a dead zone.
 - A truck drives its trips in order of `start`, and one that's due waits for the last to end. If it

@@ -56,6 +56,28 @@ brackets are defaults, and only the first three fields are required.
   If a route passes the sender more than once, each copy is judged by the pass that sent it. A copy
   that's used, stale, evicted, expired or lost in an outage is in that row, right or wrong.
 
+## Limits
+- **Sensors are simulated,** from each trip's load and speed and the seed. A mine can't supply real
+  readings.
+- **Memory is counted in trip states,** which are all one size. Unfinished saves take none, so with
+  slow saves a station that has room for one state may be writing dozens.
+- **Disks never fail or fill, and every outage ends.** An outage empties a station's memory and leaves
+  its disk. Each second of a truck's wait is simulated, so a wait of a year takes a second or two for
+  each truck, or more if it's in contact.
+- **A truck that waits for a station that's down keeps its room.** With no usable copy, it waits for
+  the station that has its saved state, however long that takes. If the station that it's near is
+  full, other trucks wait too.
+- **Stations learn only the turns that they get news of.** A turn is missed if its news is lost, if
+  news of that truck's later turn at that station overtakes it, or if the truck turns again before any
+  station has heard it. So gaps beyond a fork can hide its busiest turn.
+- **Counts don't fade.** With one copy, a fork that has seen 20 trucks go one way guesses wrong for
+  the next 20 or so after the traffic moves.
+- **A copy is used once a session starts from it,** even if the truck never hears that.
+- **A copy that nobody withdraws is expired,** and keeps its room until then, 10 minutes after its
+  last refresh. That happens if a gap lasts that long, if the withdrawal is lost, or if a trip ends
+  after its last station has dropped the session that sent the copies. So `expired` can hold both
+  right and wrong guesses.
+
 ## What's proved, and what's tested
 **Proved of the whole mine,** whatever its gaps and outages, and however messages are lost, repeated
 or reordered (src/simulation.stet):
