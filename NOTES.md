@@ -13,10 +13,16 @@ None.
 6. Every preparation is counted in exactly one row, as used or under wasted.
 7. A copy that was sent to the station where its trip really went next is never reported as a wrong
    guess, whatever the gaps, outages and losses.
+8. The control room lists each alarm that a trip's readings call for exactly once, and no other,
+   whatever the handovers, wrong guesses, gaps, outages, losses and repeats. No power cut loses an
+   alarm, and a run doesn't end until all have arrived.
+9. For the same seed, adding or removing `alarms` changes nothing in the report's other sections.
+10. A value that a trip's `readings` don't give is just what it would have been without them.
 
 ## Other rules that a user would notice
 The owner has settled these six. README.md gives the limits that follow from them.
-- Sensors are simulated. They make one reading a second, from the trip's load and the seed.
+- Sensors make one reading a second. Its values are simulated, from the trip's load and the seed,
+  except for those that the trip's `readings` give.
 - Memory is counted in trip states, and unfinished saves take none.
 - Disks never fail, and every outage ends. So a state is saved at just one station before it's
   confirmed.
@@ -43,3 +49,11 @@ The rest are the program's own choices.
   Either may last up to a second longer. Copies that are left when the run ends count as expired.
 - The backhaul joins every pair of stations, and gaps don't affect it.
 - A message that's under way when a gap begins, or when the truck moves on, still arrives.
+- A given reading's `from` has no upper limit. If entries have both 0 and 1, the second one already
+  applies to the first reading.
+- An empty `alarms` list is the same as none. `--alarms` prints its headings even with no rules.
+- A power cut makes a station forget the alarms that aren't in a state on its disk, and they're raised
+  again when the truck resends those readings. It sends the saved ones as soon as the power is back.
+- A station knows that the control room has an alarm only from an answer of its own, and remembers
+  that through an outage. A station that only holds a copy sends none of its alarms.
+- Alarms that are waiting for an answer take no room in a station's memory.
