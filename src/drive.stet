@@ -4,12 +4,16 @@ import random
 import ./analysis { Sample }
 import ./ids { StationId, TripId }
 import ./scenario { Leg, Trip }
+import ./scenario_file { Celsius, Kpa, Tonnes }
 
 const cold_celsius = 40.0
 const cold_kpa = 690.0
 
 // One second of driving.
 pub data Step { sample: Sample, near: StationId, has_radio: Bool, ends_trip: Bool }
+
+// The values that the trip's `readings` have given so far.
+data Given { celsius: Celsius? = none, kpa: Kpa? = none, tonnes: Tonnes? = none }
 
 pub type Drive {
   pub readonly id: TripId,
@@ -18,6 +22,9 @@ pub type Drive {
   leg_index: Size = 0,
   seconds_on_leg: Size = 0,
   tire_celsius: F64 = cold_celsius,
+  second: Size = 0,
+  entries_used: Size = 0,
+  given: Given = Given {},
 }
 
 pub fn Drive.new(id: TripId, trip: Trip, seed: Int) -> Drive {
@@ -46,11 +53,37 @@ pub fn Drive.advance(edit self) -> Step {
     @seconds_on_leg = 0
   }
 
+  @second += 1
+  @use_due_entries()
+
+  // The simulated sensors run on underneath, so that a given value changes no other.
+  simulated = @sense(position - before)
   Step {
-    sample: @sense(position - before),
+    sample: @given.laid_over(simulated),
     near,
     has_radio,
     ends_trip: @leg_index == @trip.legs.size,
+  }
+}
+
+fn Drive.use_due_entries(edit self) {
+  while @trip.readings.get(@entries_used) is some(entry) and entry.from <= @second {
+    @given = Given {
+      celsius: entry.celsius else @given.celsius,
+      kpa: entry.kpa else @given.kpa,
+      tonnes: entry.tonnes else @given.tonnes,
+    }
+
+    @entries_used += 1
+  }
+}
+
+fn Given.laid_over(self, simulated: Sample) -> Sample {
+  Sample {
+    metres: simulated.metres,
+    load_kg: @tonnes.map(tonnes => u32(tonnes * 1000)) else simulated.load_kg,
+    tire_celsius: @celsius.map(celsius => i16(celsius)) else simulated.tire_celsius,
+    tire_kpa: @kpa.map(kpa => u16(kpa)) else simulated.tire_kpa,
   }
 }
 

@@ -2,7 +2,7 @@
 import json
 import ./ids { StationId, TripId, TruckId }
 import ./scenario_file {
-  DeadZone, Link, MineFile, RoadEntry, Speed, StationEntry, Tonnes, TripEntry,
+  DeadZone, Link, MineFile, ReadingEntry, RoadEntry, Speed, StationEntry, Tonnes, TripEntry,
 }
 import ./station { Policy }
 
@@ -15,6 +15,7 @@ pub data Trip {
   legs: List<Leg>,
   load_tonnes: Tonnes,
   speed_kmh: Speed,
+  readings: List<ReadingEntry> = [],
 } where legs.size > 0
 
 pub data Gap { from: Duration, until: Duration, station: StationId?, truck: TruckId? }
@@ -50,12 +51,14 @@ pub fn parse(bytes: [u8]) -> Scenario {
   var trucks = Map<Text, TruckId>(), trips = List<Trip>()
   for at, entry in file.trips {
     truck = trucks.get_or_insert(entry.truck, TruckId(trucks.size))
+    check_readings_rise(entry.readings, "trips[{at}]")
     trips.push(Trip {
       truck,
       start: Duration.from_seconds(entry.start),
       legs: follow_route(entry, stations, roads, "trips[{at}]"),
       load_tonnes: entry.load_tonnes,
       speed_kmh: entry.speed_kmh,
+      readings: entry.readings,
     })
   }
 
@@ -145,4 +148,12 @@ fn follow_route(trip: TripEntry, stations: StationIds, roads: Roads, place: Str)
   }
 
   legs
+}
+
+fn check_readings_rise(entries: [ReadingEntry], place: Str) {
+  for at in 1..entries.size {
+    if entries[at].from <= entries[at - 1].from {
+      fail Invalid { message: "{place}.readings[{at}]: from must rise from entry to entry" }
+    }
+  }
 }

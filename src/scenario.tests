@@ -66,6 +66,38 @@ test "values have to make sense" {
   expect refusal(`"start": 5`, `"start": -5`).contains("trips[0].start")
 }
 
+fn refusal_of_readings(entries: Str) -> Text {
+  refusal(`"start": 5`, "\"readings\": [\{\"from\": 5, \"kpa\": 1}, {entries}]")
+}
+
+test "given readings may reach the ends of their ranges, and begin at any later second" {
+  entries = each(
+    `{"from": 6, "celsius": -50, "kpa": 0, "tonnes": 0}`,
+    `{"from": 6, "celsius": 300}, {"from": 7, "kpa": 2000}, {"from": 8, "tonnes": 10000}`,
+    `{"from": 9000000000000000000, "kpa": 1}`,
+  )
+  expect refusal_of_readings(entries) == "accepted"
+}
+
+test "a bad entry in a trip's readings is named" {
+  entry = each(
+    `{"from": 5, "kpa": 1}`,
+    `{"from": 4, "kpa": 1}`,
+    `{"from": -1, "kpa": 1}`,
+    `{"kpa": 1}`,
+    `{"from": 6}`,
+    `{"from": 6, "celsius": -51}`,
+    `{"from": 6, "celsius": 301}`,
+    `{"from": 6, "celsius": 95.5}`,
+    `{"from": 6, "kpa": -1}`,
+    `{"from": 6, "kpa": 2001}`,
+    `{"from": 6, "tonnes": -1}`,
+    `{"from": 6, "tonnes": 10001}`,
+    `{"from": 6, "kpa": 1, "psi": 1}`,
+  )
+  expect refusal_of_readings(entry).contains("trips[0].readings[1]")
+}
+
 test "a damaged file is read or refused, and never panics" (position: u16, byte: u8) {
   var bytes = copy mine.bytes
   bytes[Int(position) % bytes.size] = byte

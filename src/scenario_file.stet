@@ -12,6 +12,11 @@ pub type Milliseconds = Int where 0 <= it <= 60_000
 pub type Metres = Int where 0 <= it <= 1_000_000
 pub type Tonnes = Int where 0 <= it <= 10_000
 pub type Speed = Int where 1 <= it <= 1000
+pub type Celsius = Int where -50 <= it <= 300
+pub type Kpa = Int where 0 <= it <= 2000
+
+// A trip's first reading is at second 1. There's no upper limit, since a trip may take years.
+pub type TripSecond = Int where it >= 0
 
 // A link that lost everything would be a gap with no end.
 pub type Percent = Int where 0 <= it <= 90
@@ -46,7 +51,18 @@ pub data TripEntry {
   start: Seconds = 0,
   load_tonnes: Tonnes = 0,
   speed_kmh: Speed = 30,
+  readings: List<ReadingEntry> = [],
 } where route.size >= 2, "a route needs at least two stations"
+
+// What the sensors read from this second of a trip on, in place of their simulated values.
+pub data ReadingEntry {
+  from: TripSecond,
+  celsius: Celsius? = none,
+  kpa: Kpa? = none,
+  tonnes: Tonnes? = none,
+}
+  where celsius is not none or kpa is not none or tonnes is not none,
+    "must give celsius, kpa or tonnes"
 
 // A message takes `delay_ms`, and up to `jitter_ms` more.
 pub data Link {
