@@ -1,8 +1,10 @@
 // A mine's stations, trips, gaps and outages, with every name checked and turned into an id.
 import json
+import ./alarms { Limit, Rule }
 import ./ids { StationId, TripId, TruckId }
 import ./scenario_file {
-  DeadZone, Link, MineFile, ReadingEntry, RoadEntry, Speed, StationEntry, Tonnes, TripEntry,
+  AlarmEntry, DeadZone, Link, MineFile, ReadingEntry, RoadEntry, Speed, StationEntry, Tonnes,
+  TripEntry,
 }
 import ./station { Policy }
 
@@ -25,6 +27,7 @@ pub data Outage { station: StationId, from: Duration, until: Duration }
 pub data Scenario {
   stations: List<StationEntry>,
   truck_names: List<Text>,
+  alarm_names: List<Text>,  // One for each of the policy's rules.
   trips: List<Trip>,
   gaps: List<Gap>,
   outages: List<Outage>,
@@ -81,15 +84,17 @@ pub fn parse(bytes: [u8]) -> Scenario {
     })
   }
 
+  rules = read_rules(file.alarms)
   Scenario {
     stations: file.stations,
     truck_names: trucks.keys(),
+    alarm_names: rules.keys(),
     trips,
     gaps,
     outages,
     radio: file.radio,
     backhaul: file.backhaul,
-    policy: Policy { save_every: file.save_every, copies: file.copies },
+    policy: Policy { save_every: file.save_every, copies: file.copies, rules: rules.values() },
     save_time: Duration.from_ms(file.save_ms),
   }
 }
@@ -155,5 +160,30 @@ fn check_readings_rise(entries: [ReadingEntry], place: Str) {
     if entries[at].from <= entries[at - 1].from {
       fail Invalid { message: "{place}.readings[{at}]: from must rise from entry to entry" }
     }
+  }
+}
+
+// Returns the rules by name, in the file's order.
+fn read_rules(entries: [AlarmEntry]) -> Map<Text, Rule> {
+  var rules = Map<Text, Rule>()
+  for at, entry in entries {
+    limit = only_limit(entry) else fail Invalid {
+      message: "alarms[{at}]: must have exactly one of celsius_at_least, kpa_at_most and tonnes_at_least",
+    }
+
+    if rules.put(entry.name, Rule { limit, seconds: entry.seconds }) is not none {
+      fail Invalid { message: "alarms[{at}]: there's already an alarm named {entry.name}" }
+    }
+  }
+
+  rules
+}
+
+fn only_limit(entry: AlarmEntry) -> Limit? {
+  match (entry.celsius_at_least, entry.kpa_at_most, entry.tonnes_at_least) {
+    (some(celsius), none, none) => :celsius_at_least(celsius)
+    (none, some(kpa), none) => :kpa_at_most(kpa)
+    (none, none, some(tonnes)) => :tonnes_at_least(tonnes)
+    else => none
   }
 }

@@ -98,8 +98,54 @@ test "a bad entry in a trip's readings is named" {
   expect refusal_of_readings(entry).contains("trips[0].readings[1]")
 }
 
+const three_rules = `
+  {"name": "hot", "celsius_at_least": 300, "seconds": 3600},
+  {"name": "flat", "kpa_at_most": 0},
+  {"name": "overload", "tonnes_at_least": 10000, "seconds": 2}
+  `
+
+fn mine_with_rules(rules: Str) -> Text { mine.replace(`"gaps"`, "\"alarms\": [{rules}], \"gaps\"") }
+
+fn refusal_of_rules(rules: Str) -> Text { refusal(mine, mine_with_rules(rules)) }
+
+test "alarm rules are read in the file's order" {
+  scenario = parse(mine_with_rules(three_rules))
+  expect scenario.alarm_names == ["hot", "flat", "overload"]
+  expect scenario.policy.rules == [
+    Rule { limit: :celsius_at_least(300), seconds: 3600 },
+    Rule { limit: :kpa_at_most(0), seconds: 1 },
+    Rule { limit: :tonnes_at_least(10_000), seconds: 2 },
+  ]
+}
+
+test "a bad alarm rule is named" {
+  rule = each(
+    `{"name": "hot", "kpa_at_most": 1}`,
+    `{"name": " ", "kpa_at_most": 1}`,
+    `{"kpa_at_most": 1}`,
+    `{"name": "x"}`,
+    `{"name": "x", "celsius_at_least": 95, "kpa_at_most": 600}`,
+    `{"name": "x", "celsius_at_least": 95, "tonnes_at_least": 1}`,
+    `{"name": "x", "kpa_at_most": 600, "tonnes_at_least": 1}`,
+    `{"name": "x", "celsius_at_least": -51}`,
+    `{"name": "x", "kpa_at_most": 2001}`,
+    `{"name": "x", "tonnes_at_least": 10001}`,
+    `{"name": "x", "kpa_at_most": 1, "seconds": 0}`,
+    `{"name": "x", "kpa_at_most": 1, "seconds": 3601}`,
+    `{"name": "x", "kpa_at_least": 1}`,
+  )
+  expect refusal_of_rules("{three_rules}, {rule}").contains("alarms[3]")
+}
+
+test "a mine may have up to 10 alarm rules" {
+  rules = List.filled_by(11, at => "\{\"name\": \"rule {at}\", \"kpa_at_most\": 1}")
+  expect refusal_of_rules(rules[..10].join(", ")) == "accepted"
+  expect refusal_of_rules(rules.join(", ")).contains("there may be at most 10 rules")
+}
+
 test "a damaged file is read or refused, and never panics" (position: u16, byte: u8) {
-  var bytes = copy mine.bytes
+  readings = `"readings": [{"from": 1, "celsius": 96}, {"from": 2, "kpa": 5, "tonnes": 7}], "start"`
+  var bytes = mine_with_rules(three_rules).replace(`"start"`, readings).into_bytes()
   bytes[Int(position) % bytes.size] = byte
   _ = parse(bytes) catch _ {}
 }

@@ -14,6 +14,7 @@ pub type Tonnes = Int where 0 <= it <= 10_000
 pub type Speed = Int where 1 <= it <= 1000
 pub type Celsius = Int where -50 <= it <= 300
 pub type Kpa = Int where 0 <= it <= 2000
+pub type SpellSeconds = Int where 1 <= it <= 3600
 
 // A trip's first reading is at second 1. There's no upper limit, since a trip may take years.
 pub type TripSecond = Int where it >= 0
@@ -33,6 +34,7 @@ pub data MineFile is Json {
   copies: Size = 2,
   save_every: SaveEvery = 10,
   save_ms: Milliseconds = 50,
+  alarms: AlarmEntries = [],
 }
 
 pub data StationEntry { name: Name, memory: Capacity = 8 }
@@ -79,3 +81,14 @@ pub data GapEntry { from: Seconds, until: Seconds, station: Name? = none, truck:
 // A time when a station has no power.
 pub data OutageEntry { station: Name, from: Seconds, until: Seconds }
   where from < until, "from must be before until"
+
+pub type AlarmEntries = List<AlarmEntry> where it.size <= 10, "there may be at most 10 rules"
+
+// That it has exactly one of the three limits is checked as it's turned into a rule.
+pub data AlarmEntry {
+  name: Name,
+  celsius_at_least: Celsius? = none,
+  kpa_at_most: Kpa? = none,
+  tonnes_at_least: Tonnes? = none,
+  seconds: SpellSeconds = 1,
+}

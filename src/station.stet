@@ -1,5 +1,6 @@
 // The rules that a station follows. Each event returns what the station does about it. Only trucks
 // retry: a station that's waiting for something asks again when the truck next uploads.
+import ./alarms { Rule }
 import ./analysis { TripState }
 import ./disk { Disk, Receipt }
 import ./history { History }
@@ -16,6 +17,7 @@ pub type SaveEvery = Int where 1 <= it <= 60
 pub data Policy {
   save_every: SaveEvery = 10,  // Readings between saves.
   copies: Size = 2,            // How many turns to prepare for.
+  rules: List<Rule> = [],      // When to raise an alarm.
 }
 
 pub type Action =
