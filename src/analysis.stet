@@ -2,6 +2,7 @@
 //
 // A state always covers the first readings of one trip, with none missing. So of two states for a
 // trip, the one with more readings includes the other, and no two ever have to be merged.
+import ./alarms { Alarm, Rule, Watch }
 import ./history { History }
 import ./ids { TripId }
 
@@ -38,6 +39,7 @@ pub type TripState {
   pub readonly trip: TripId,
   pub readonly count: Size = 0,
   pub readonly totals: Totals = Totals {},
+  watches: List<Watch>,  // One for each of the mine's alarm rules.
   counted: ProofOnly<List<Reading>> = proof_only([]),
 }
   // It has counted this trip's readings 0, 1, 2 and so on, once each, and nothing else.
@@ -80,11 +82,26 @@ spec fn longest_hot_spell(readings: [Reading]) -> Int {
 
 pub TripState is Equal {
   fn equals(self, other: TripState) -> Bool {
-    @trip == other.trip and @count == other.count and @totals == other.totals
+    @trip == other.trip
+      and @count == other.count
+      and @totals == other.totals
+      and @watches == other.watches
   }
 }
 
-pub fn TripState.new(trip: TripId) -> TripState { TripState { trip } }
+pub fn TripState.new(trip: TripId, rules: [Rule]) -> TripState {
+  TripState { trip, watches: rules.map(rule => Watch.new(rule)) }
+}
+
+// Returns the alarms that the counted readings call for, in the order of their rules.
+pub fn TripState.alarms(self) -> List<Alarm> {
+  var found = List<Alarm>()
+  for rule, watch in @watches {
+    if watch.due is some(number) { found.push(Alarm { trip: @trip, rule, number }) }
+  }
+
+  found
+}
 
 pub spec fn TripState.is_true_to(self, history: History) -> Bool {
   every reading in @counted { history.has(reading) }
@@ -111,6 +128,7 @@ pub fn TripState.offer(edit self, reading: Reading) {
 
   if reading.trip != @trip or reading.number != @count { return }
   @totals = @totals.including(reading.sample)
+  for edit watch in @watches { watch.observe(reading.number, reading.sample) }
   @count += 1
   @counted = proof_only(@counted + [reading])
 }

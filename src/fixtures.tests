@@ -1,4 +1,5 @@
 // Values that the tests of several modules share.
+import ./alarms { Rule }
 import ./analysis { Reading, Sample, TripState }
 import ./disk { Disk, Receipt }
 import ./ids { StationId, TripId }
@@ -12,8 +13,8 @@ pub fn readings(from: Size, to: Size) -> List<Reading> {
   List.filled_by(to - from, at => Reading { trip, number: from + at, sample })
 }
 
-pub fn state_with(count: Size, of: TripId = trip) -> TripState {
-  var state = TripState.new(of)
+pub fn state_with(count: Size, of: TripId = trip, rules: [Rule] = []) -> TripState {
+  var state = TripState.new(of, rules)
   for number in 0..count { state.offer(Reading { trip: of, number, sample }) }
   state
 }

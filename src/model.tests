@@ -1,4 +1,5 @@
-// A trip's totals, worked out the obvious way from all of its samples at once.
+// A trip's totals and alarms, worked out the obvious way from all of its samples at once.
+import ./alarms { Alarm, Rule }
 import ./analysis { Sample, Totals }
 import ./drive { Drive, Step }
 import ./ids { TripId }
@@ -13,6 +14,29 @@ pub fn plain_totals(samples: [Sample]) -> Totals {
     lowest_kpa: samples.map(sample => sample.tire_kpa).min(),
     current_hot_seconds: hot_runs.last() else 0,
     longest_hot_seconds: hot_runs.max() else 0,
+  }
+}
+
+// Each rule's alarm is at the end of the first stretch of readings that all meet it.
+pub fn plain_alarms(trip: TripId, rules: [Rule], samples: [Sample]) -> List<Alarm> {
+  var found = List<Alarm>()
+  for at, rule in rules {
+    for end in rule.seconds..=samples.size {
+      if samples[end - rule.seconds..end].all(sample => plainly_meets(sample, rule)) {
+        found.push(Alarm { trip, rule: at, number: end - 1 })
+        break
+      }
+    }
+  }
+
+  found
+}
+
+fn plainly_meets(sample: Sample, rule: Rule) -> Bool {
+  match rule.limit {
+    :celsius_at_least(least) => not (sample.tire_celsius < least)
+    :kpa_at_most(most) => not (sample.tire_kpa > most)
+    :tonnes_at_least(least) => not (sample.load_kg / 1000 < least)
   }
 }
 

@@ -396,7 +396,7 @@ pub fn Simulation.saved_trips(self) -> List<TripState> {
     state.trip == TripId(at) and state.has_counted(@history.samples(TripId(at)))
   }
 
-  var states = List.filled_by(@scenario.trips.size, at => TripState.new(TripId(at)))
+  var states = List.filled_by(@scenario.trips.size, at => TripState.new(TripId(at), []))
   for done, vehicle in @vehicles {
     invariant every at, state in states { state.trip == TripId(at) }
     invariant every at, trip in @scenario.trips {

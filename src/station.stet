@@ -191,7 +191,7 @@ fn Station.open_session(edit self, upload: Upload, now: Duration) {
 
 // The state that's returned is behind the truck if the source says that it has to be fetched.
 fn Station.starting_state(edit self, upload: Upload) -> (TripState, Source) {
-  own = @disk.states.get(upload.trip) else TripState.new(upload.trip)
+  own = @disk.states.get(upload.trip) else TripState.new(upload.trip, @policy.rules)
   match @memory.take_copy(upload) {
     :usable(state) => (state, :prepared)
     :stale | :nothing if own.count >= upload.discarded() => (own, :local)
