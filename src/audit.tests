@@ -1,6 +1,6 @@
 // Runs a scenario while watching it from outside, and fails the test if a rule is broken.
 import ./ids { TripId }
-import ./model { plain_totals, steps_of }
+import ./model { plain_alarms, plain_totals, steps_of }
 import ./scenario { Scenario }
 import ./simulation { Simulation }
 
@@ -19,6 +19,7 @@ pub fn checked_run(plan: Scenario, seed: Int = 1) -> Simulation {
   }
 
   expect_true_totals(run, seed)
+  expect_true_alarms(run, seed)
   expect run.handovers.size == plan.trips.sum(trip => trip.legs.size)
   expect run.stations.all(station => station.memory.copies.is_empty())
   run
@@ -71,4 +72,18 @@ fn expect_true_totals(run: Simulation, seed: Int) {
     expect state.count == samples.size and state.totals == plain_totals(samples)
     expect state.totals.metres == trip.legs.sum(leg => leg.metres)
   }
+}
+
+fn expect_true_alarms(run: Simulation, seed: Int) {
+  var called_for = 0
+  for at, trip in run.scenario.trips {
+    samples = steps_of(TripId(at), trip, seed).map(step => step.sample)
+    for alarm in plain_alarms(TripId(at), run.scenario.policy.rules, samples) {
+      expect run.control_room.heard.has(alarm)
+      called_for += 1
+    }
+  }
+
+  expect run.control_room.heard.size == called_for
+  expect run.stations.all(station => station.outbox.waiting.is_empty())
 }

@@ -1,4 +1,5 @@
 // A station's disk, which keeps the longest state that was ever saved there for each trip.
+import ./alarms { Alarm }
 import ./analysis { TripState }
 import ./history { History }
 import ./ids { StationId, TripId }
@@ -51,4 +52,8 @@ pub fn Disk.receipt(self, trip: TripId) -> Receipt? {
   }
 
   Receipt { station: @station, trip, count: (try @states.get(trip)).count }
+}
+
+pub fn Disk.has_alarm(self, alarm: Alarm) -> Bool {
+  @states.get(alarm.trip) is some(saved) and saved.alarms().has(alarm)
 }

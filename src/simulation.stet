@@ -1,8 +1,10 @@
 // Runs a scenario. It moves the trucks and carries the messages, and is all that the nodes share.
 import random
 import ./agenda { Agenda }
+import ./alarms { Alarm }
 import ./analysis { Reading, TripState }
 import ./backlog { Backlog }
+import ./control_room { ControlRoom }
 import ./disk { Receipt }
 import ./drive { Drive }
 import ./history { History }
@@ -10,20 +12,23 @@ import ./ids { StationId, TripId, TruckId }
 import ./memory { copy_lifetime }
 import ./messages { Note, Source, Status, Upload, Visit }
 import ./network { Channel, Gaps }
-import ./scenario { Gap, Scenario, Trip }
+import ./scenario { Gap, Outage, Scenario, Trip }
 import ./station { Action, Station }
 import ./truck { Truck }
 
 type Event =
   | gap_begins(Gap)
   | gap_ends(Gap)
-  | outage_begins(StationId)
+  | outage_begins(Outage)
   | outage_ends(StationId)
   | tick(TruckId)
   | upload(StationId, Upload)
   | status(TruckId, Status)
   | note(StationId, Note)
   | written(StationId, cuts_before: Size, TruckId, TripState)
+  | alarm(StationId, Alarm)   // From that station to the control room.
+  | answer(StationId, Alarm)  // From the control room to that station.
+  | alarm_timer(StationId, Alarm)
 
 spec fn Event.is_true_to(self, history: History) -> Bool {
   match self {
@@ -83,7 +88,11 @@ spec fn are_trips_of(ids: [TripId], truck: Int, trips: [Trip]) -> Bool {
 }
 
 // Outages may overlap, so both their beginnings and their ends are counted.
-type Power { cuts: Size = 0, restorations: Size = 0 }
+type Power {
+  cuts: Size = 0,
+  restorations: Size = 0,
+  back_at: Duration = 0s,  // When the last of those that have begun will end.
+}
 
 pub type Simulation {
   pub readonly scenario: Scenario,
@@ -92,6 +101,10 @@ pub type Simulation {
   pub readonly handovers: List<Handover> = [],
   pub readonly radio: Channel,
   pub readonly backhaul: Channel,
+  pub readonly control_room: ControlRoom = ControlRoom.new(),
+
+  // The backhaul again, with its own luck and counts, so that alarms change nothing else.
+  alarm_backhaul: Channel,
   seed: Int,
   power: List<Power>,
   gaps: Gaps = Gaps.new(),
@@ -162,6 +175,7 @@ pub fn Simulation.new(scenario: Scenario, seed: Int) -> Simulation {
     // Each trip's sensors have the stream with that trip's number.
     radio: Channel.new(scenario.radio, random.stream(seed, -1)),
     backhaul: Channel.new(scenario.backhaul, random.stream(seed, -2)),
+    alarm_backhaul: Channel.new(scenario.backhaul, random.stream(seed, -3)),
     seed,
     power: List.filled(scenario.stations.size, Power {}),
   }
@@ -172,7 +186,7 @@ pub fn Simulation.new(scenario: Scenario, seed: Int) -> Simulation {
   }
 
   for outage in scenario.outages {
-    simulation.agenda.add(outage.from, :outage_begins(outage.station))
+    simulation.agenda.add(outage.from, :outage_begins(outage))
     simulation.agenda.add(outage.until, :outage_ends(outage.station))
   }
 
@@ -214,7 +228,7 @@ fn Vehicle.new(id: TruckId, trips: List<TripId>, scenario: Scenario) -> Vehicle 
   Vehicle { truck, itinerary: proof_only(in_order), trips_to_come: Deque.of(in_order) }
 }
 
-// Runs until every trip is confirmed and the network is quiet.
+// Runs until every trip is confirmed, every alarm is answered and the network is quiet.
 pub fn run(scenario: Scenario, seed: Int) -> Simulation {
   claim identical(result.scenario, scenario) and result.is_finished()
 
@@ -239,15 +253,15 @@ pub fn Simulation.step(edit self) -> Bool {
   match event {
     :gap_begins(gap) => @gaps.begin(gap)
     :gap_ends(gap) => @gaps.end(gap)
-    :outage_begins(id) => {
-      @power[Int(id)].cuts += 1
-      @stations[Int(id)].lose_power(@agenda.now)
-    }
+    :outage_begins(outage) => @cut_power(outage)
     :outage_ends(id) => @power[Int(id)].restorations += 1
     :tick(truck) => @tick(truck)
     :status(truck, status) => @deliver_status(truck, status)
     :upload(id, upload) => @deliver_upload(id, upload)
     :note(id, note) => @deliver_note(id, note)
+    :alarm(id, alarm) => @deliver_alarm(id, alarm)
+    :answer(id, alarm) => if @has_power(id) { @stations[Int(id)].hear_answer(alarm) }
+    :alarm_timer(id, alarm) => @repeat_alarm(id, alarm)
 
     // A write is lost if the power was cut while it was under way.
     :written(id, cuts_before, truck, state) => if @power[Int(id)].cuts == cuts_before {
@@ -307,6 +321,13 @@ fn Simulation.start_due_trip(edit self, id: TruckId) {
   vehicle.truck.start_trip(next, origin)
   vehicle.drive = Drive.new(next, trip, @seed)
   vehicle.trips_to_come.pop_front()
+}
+
+fn Simulation.cut_power(edit self, outage: Outage) {
+  edit power = @power[Int(outage.station)]
+  power.cuts += 1
+  power.back_at = max(power.back_at, outage.until)
+  @stations[Int(outage.station)].lose_power(@agenda.now)
 }
 
 fn Simulation.has_power(self, station: StationId) -> Bool {
@@ -382,8 +403,29 @@ fn Simulation.carry_out(edit self, id: StationId, actions: [Action]) {
       :write(truck, state) => {
         @agenda.add(@scenario.save_time, :written(id, @power[Int(id)].cuts, truck, state))
       }
+      :raise(alarm) => @send_alarm(id, alarm)
     }
   }
+}
+
+fn Simulation.send_alarm(edit self, id: StationId, alarm: Alarm) {
+  for delay in @alarm_backhaul.send() { @agenda.add(delay, :alarm(id, alarm)) }
+  @agenda.add(1s, :alarm_timer(id, alarm))
+}
+
+// A station with no power sends nothing, and takes up its saved alarms as soon as it's back.
+fn Simulation.repeat_alarm(edit self, id: StationId, alarm: Alarm) {
+  if not @stations[Int(id)].outbox.waiting.has(alarm) { return }
+  if @has_power(id) {
+    @send_alarm(id, alarm)
+  } else {
+    @agenda.add(@power[Int(id)].back_at - @agenda.now, :alarm_timer(id, alarm))
+  }
+}
+
+fn Simulation.deliver_alarm(edit self, from: StationId, alarm: Alarm) {
+  @control_room.hear(alarm, from, @agenda.now)
+  for delay in @alarm_backhaul.send() { @agenda.add(delay, :answer(from, alarm)) }
 }
 
 // Returns each trip's state, in the scenario's order, from the disk that its last receipt names.

@@ -1,3 +1,4 @@
+import ./alarms { Rule }
 import ./audit { checked_run }
 import ./guesses
 import ./memory { Outcome }
@@ -371,4 +372,71 @@ test "random mines reach every way to take over, and every way for a copy to end
   }
 
   expect sources == Set.of(Source.all) and outcomes == Set.of(Outcome.all)
+}
+
+// Every reading meets this rule, so the alarm is due at this second of the trip.
+fn mine_with_alarm(route: Str, second: Int, more: Str = "") -> Scenario {
+  var plan = mine([trip(route)], more)
+  plan.alarm_names = ["warm"]
+  plan.policy.rules = [Rule { limit: :celsius_at_least(0), seconds: second }]
+  plan
+}
+
+// Returns the moments at which this station sends its alarm, which is the only one in the mine.
+fn alarm_times(plan: Scenario, station: Int) -> List<Duration> {
+  var simulation = Simulation.new(plan, seed: 1), times = List<Duration>()
+  while simulation.step() {
+    var ahead = copy simulation.agenda, timer_count = 0
+    while ahead.advance() is some(event) {
+      if event is :alarm(from, _) and Int(from) == station {
+        times.push_unique(ahead.now - Duration.from_ms(plan.backhaul.delay_ms))
+      }
+
+      if event is :alarm_timer(owner, _) and Int(owner) == station { timer_count += 1 }
+    }
+
+    expect timer_count <= 1
+  }
+
+  times
+}
+
+test "an alarm is sent each second until it's answered, even after the truck has gone" {
+  var plan = mine_with_alarm("pit fork", second: 29)
+  plan.backhaul.delay_ms = 2200
+  expect alarm_times(plan, station: 0) == [29010ms, 30010ms, 31010ms, 32010ms, 33010ms]
+
+  // The fork fetches a state that has it, and doesn't know that it has arrived.
+  expect alarm_times(plan, station: 1) == [35410ms, 36410ms, 37410ms, 38410ms, 39410ms]
+}
+
+test "a saved alarm waits out overlapping outages, in which its answer is lost" {
+  outages = `
+    , "outages": [
+      {"station": "fork", "from": 61, "until": 500},
+      {"station": "fork", "from": 61, "until": 70},
+      {"station": "fork", "from": 500, "until": 600}
+    ]
+    `
+  var plan = mine_with_alarm("pit fork", second: 60, outages)
+  plan.backhaul.delay_ms = 700
+  expect alarm_times(plan, station: 1) == [60010ms, 600s, 601s]
+}
+
+test "an unsaved alarm that's raised again after a short outage has just one timer" {
+  outage = `, "outages": [{"station": "pit", "from": 6, "until": 7}]`
+  var plan = mine_with_alarm("pit fork", second: 5, outage)
+  plan.backhaul.delay_ms = 2200
+
+  // The truck learns at 7 s that the pit has forgotten its readings, and resends them at 8 s.
+  expect alarm_times(plan, station: 0) == [5010ms, 8010ms, 9010ms]
+}
+
+test "a power cut at any second loses no alarm, even one that's due with the last reading" {
+  station = each("pit", "fork")
+  from = each(20..65)
+  outage = "\{\"station\": \"{station}\", \"from\": {from}, \"until\": {from + 30}}"
+  var plan = mine_with_alarm("pit fork", each(25, 60), ", \"outages\": [{outage}]")
+  plan.backhaul.loss_percent = 90
+  expect checked_run(plan).control_room.heard.size == 1
 }

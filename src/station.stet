@@ -1,12 +1,13 @@
-// The rules that a station follows. Each event returns what the station does about it. Only trucks
-// retry: a station that's waiting for something asks again when the truck next uploads.
-import ./alarms { Rule }
+// The rules that a station follows. Each event returns what the station does about it. A station
+// that's waiting for something asks again when the truck next uploads. Only alarms have a timer.
+import ./alarms { Alarm, Rule }
 import ./analysis { TripState }
 import ./disk { Disk, Receipt }
 import ./history { History }
 import ./ids { StationId, TruckId }
 import ./memory { Memory }
 import ./messages { Note, Preparation, Source, Status, Turn, Upload, Visit }
+import ./outbox { Outbox }
 import ./session { Session }
 import ./turns { Exit, Turns }
 
@@ -24,10 +25,11 @@ pub type Action =
   | reply(TruckId, Status)
   | tell(StationId, Note)
   | write(TruckId, TripState)  // Whoever runs the station calls `finish_write` when it's done.
+  | raise(Alarm)  // To the control room, now and each second while it's waiting in the outbox.
 
 pub spec fn Action.is_true_to(self, history: History) -> Bool {
   match self {
-    :reply(_, _) => true
+    :reply(_, _) | :raise(_) => true
     :tell(_, note) => note.is_true_to(history)
     :write(_, state) => state.is_true_to(history)
   }
@@ -49,6 +51,7 @@ pub type Station {
   pub readonly memory: Memory,
   pub readonly disk: Disk,
   pub readonly turns: Turns = Turns.new(),
+  pub readonly outbox: Outbox = Outbox.new(),
   policy: Policy,
   newest_visits: Map<TruckId, Visit> = Map(),
   counted_turns: Map<TruckId, Visit> = Map(),  // Each truck's latest, since notes may be repeated.
@@ -98,18 +101,19 @@ pub spec fn Station.confirms_only_saved(self, actions: [Action]) -> Bool {
   }
 }
 
-// Frees the memory that has been idle for too long. There's no timer, so every event begins with
-// this. It looks at most once a second.
+// Frees the memory that has been idle for too long. There's no timer, so every event but an
+// alarm's answer begins with this. It looks at most once a second.
 pub fn Station.expire(edit self, now: Duration) {
   if now - @expired_at < 1s { return }
   @expired_at = now
   @memory.expire(now)
 }
 
-// Only the disk and the turns that were counted survive.
+// Only the disk, the turns that were counted and the control room's answers survive.
 pub fn Station.lose_power(edit self, now: Duration) {
   @expire(now)
   @memory.lose_power()
+  @outbox.lose_power(@disk)
   @newest_visits.clear()
 }
 
@@ -164,12 +168,28 @@ fn Station.feed_session(edit self, upload: Upload, now: Duration) -> List<Action
     _ = session.catch_up(own)
   }
 
-  if not session.is_behind() { return @serve(truck) }
+  // An alarm doesn't wait for a save, or for a fetch.
+  raised = raise_alarms(edit @outbox, session.state)
+  if not session.is_behind() { return @serve(truck) + raised }
 
   // A session can only be behind a receipt, but this upload may be from before the truck had one.
-  receipt = upload.receipt else return []
-  [:tell(receipt.station, :fetch(truck, upload.trip, @id))]
+  receipt = upload.receipt else return raised
+  raised + [:tell(receipt.station, :fetch(truck, upload.trip, @id))]
 }
+
+// Sends those of the state's alarms that aren't already waiting or answered.
+fn raise_alarms(edit outbox: Outbox, state: TripState) -> List<Action> {
+  var actions = List<Action>()
+  for alarm in state.alarms() {
+    if outbox.raise(alarm) { actions.push(:raise(alarm)) }
+  }
+
+  actions
+}
+
+// Unlike other events, this doesn't begin with `expire`. That would move the moments at which
+// memory is freed, and alarms must change nothing else.
+pub fn Station.hear_answer(edit self, alarm: Alarm) { @outbox.hear_answer(alarm) }
 
 fn Station.open_session(edit self, upload: Upload, now: Duration) {
   // A trip that's under way is prepared for along as many of the likeliest turns as policy allows.
@@ -235,7 +255,9 @@ pub fn Station.hear_note(edit self, note: Note, now: Duration) -> List<Action> {
     }
     :fetched(truck, state) => {
       edit session = @memory.session(truck) else return []
-      if session.catch_up(state) { @serve(truck) } else { [] }
+      if not session.catch_up(state) { return [] }
+      raised = raise_alarms(edit @outbox, state)
+      @serve(truck) + raised
     }
     :turned(truck, turn) => @see_off(truck, turn)
     :prepare(preparation) => {

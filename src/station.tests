@@ -220,3 +220,58 @@ test "a trip's last state is written once, however often the truck asks" {
   _ = station.hear_upload(last, 0s)
   expect station.hear_upload(last, 1s) == [reply(1, :local, 3)]
 }
+
+// Every reading of the fixtures meets this rule, so the fifth one raises the alarm.
+const rules: List<Rule> = [Rule { limit: :celsius_at_least(60), seconds: 5 }]
+const alarm = Alarm { trip, rule: 0, number: 4 }
+
+fn watchful_station() -> Station { Station.new(here, 4, Policy { rules }) }
+
+fn watched_state(count: Size) -> TripState { state_with(count, rules: rules) }
+
+test "an alarm is raised once, as soon as its reading is counted" {
+  var station = watchful_station()
+  expect station.hear_upload(Upload { ..hello(), readings: readings(0, 4) }, 0s)
+    == [reply(1, :local, 4)]
+  expect station.hear_upload(Upload { ..hello(), readings: readings(4, 5) }, 1s)
+    == [reply(1, :local, 5), :raise(alarm)]
+  expect station.hear_upload(Upload { ..hello(), readings: readings(4, 6) }, 2s)
+    == [reply(1, :local, 6)]
+}
+
+test "a copy's alarm is raised when it takes over, and not while it's only held" {
+  var station = watchful_station()
+  preparation = Preparation { truck, visit: 1, state: watched_state(20), times_seen: 1 }
+  expect station.hear_note(:prepare(preparation), 0s) == []
+  expect station.hear_upload(arrival(20), 1s) == [reply(2, :prepared, 20), :raise(alarm)]
+}
+
+test "a fetched state's alarm is raised, unless the control room has answered it" {
+  var station = watchful_station()
+  _ = station.hear_upload(arrival(20), 0s)
+  var told = copy station
+  told.hear_answer(alarm)
+
+  note = Note.fetched(truck, watched_state(20))
+  expect station.hear_note(note, 0s) == [reply(2, :fetched, 20), :raise(alarm)]
+  expect told.hear_note(note, 0s) == [reply(2, :fetched, 20)]
+}
+
+test "an alarm doesn't wait for a fetch, if a late upload brings its reading" {
+  var station = watchful_station()
+  _ = station.hear_upload(arrival(20), 0s)
+  late = Upload { ..hello(visit: 2), readings: readings(0, 5) }
+  expect station.hear_upload(late, 0s) == [:raise(alarm)]
+}
+
+test "a power cut keeps a saved alarm, and an unsaved one is raised again" {
+  var station = watchful_station()
+  upload = Upload { ..hello(), readings: readings(0, 5) }
+  _ = station.hear_upload(upload, 0s)
+  saved_count = each(4, 5)
+  _ = station.finish_write(truck, watched_state(saved_count), 0s)
+
+  station.lose_power(1s)
+  expect station.outbox.waiting.has(alarm) == (saved_count == 5)
+  expect station.hear_upload(upload, 2s).has(:raise(alarm)) == (saved_count == 4)
+}
