@@ -11,6 +11,7 @@ data Options {
   seed: Int = 1,         // decides the readings, and which messages are lost
   copies: Size?,         // prepare for N turns, whatever the file says
   handovers: Bool,       // also list each handover
+  alarms: Bool,          // also list each alarm
 }
 
 Options is cli.Cli { file as "FILE" }
@@ -29,6 +30,7 @@ fn main() -> u8 {
   run = simulation.run(mine, options.seed)
   var text = report.summary(run)
   if options.handovers { text.add("\n{report.each_handover(run)}") }
+  if options.alarms { text.add("\n{report.each_alarm(run)}") }
   io.with_stdout(add => add(text)) catch e { return io.report(3, "haul: output was lost: {e}") }
 
   0

@@ -56,3 +56,28 @@ test "the larger example keeps the rules, and has the same totals with or withou
   mine.policy.copies = 0
   expect checked_run(mine).saved_trips() == with_copies
 }
+
+// Mines with given readings or alarms, each beside the report that the owner expects of it.
+const cases = embed "../test/cases/"
+
+fn case_file(name: Str) -> Text {
+  (_, bytes) = cases.first_where(file => file.0 == name) else panic("there's no case {name}")
+  bytes.utf8_lossy()
+}
+
+fn expect_case(name: Str, options: Str) {
+  expect run_command("- {options}", input: case_file("{name}.json"))
+    == CommandResult { stdout: case_file("{name}.out") }
+}
+
+test "a spell carries on across a handover, and a rule with no alarm has a row" with scenarios {
+  with_tool(() => expect_case("spell_across_handover", "--alarms"))
+}
+
+test "with no alarms, --alarms adds only its headings" with scenarios {
+  with_tool(() => {
+    mine = fork_mine.replace(`"radio"`, each(`"radio"`, `"alarms": [], "radio"`))
+    expect run_command("- --alarms --handovers", input: mine).stdout
+      == "{fork_report}\nEach alarm\n  trip  truck  alarm  station  at s  delay ms\n"
+  })
+}

@@ -1,5 +1,6 @@
 // What the command prints about a finished run.
 import unicode
+import ./alarm_log
 import ./guesses
 import ./ids { TripId }
 import ./memory { Outcome }
@@ -9,7 +10,16 @@ import ./simulation { Simulation }
 pub fn summary(run: Simulation) -> Text {
   proved require run.is_finished()
 
-  [trips(run), delays(run), preparations(run), stations(run), turns(run), traffic(run)].join("\n")
+  var sections: List<Text> = [
+    trips(run),
+    delays(run),
+    preparations(run),
+    stations(run),
+    turns(run),
+    traffic(run),
+  ]
+  if not run.scenario.alarm_names.is_empty() { sections.push(alarms(run)) }
+  sections.join("\n")
 }
 
 // The first `text_columns` are aligned to the left, and the rest are numbers.
@@ -86,18 +96,17 @@ fn percentile(sorted: [Int], percent: Int) -> Int? {
   sorted.get((sorted.size * percent).ceil_div(100) - 1)
 }
 
+fn delay_row(label: Str, durations: [Duration]) -> List<Text> {
+  ms = durations.map(delay => delay.ms()).sorted()
+  [label, "{ms.size}", or_dash(percentile(ms, 50)), or_dash(percentile(ms, 95)), or_dash(ms.last())]
+}
+
 fn delays(run: Simulation) -> Text {
   var rows: List<List<Text>> = [["state", "count", "median ms", "95% ms", "worst ms"]]
   takeovers = run.handovers.filter_map(handover => handover.takeover)
   for source in Source.all {
-    ms = takeovers.filter(one => one.source == source).map(one => one.delay.ms()).sorted()
-    rows.push([
-      source.label,
-      "{ms.size}",
-      or_dash(percentile(ms, 50)),
-      or_dash(percentile(ms, 95)),
-      or_dash(ms.last()),
-    ])
+    matching = takeovers.filter(one => one.source == source)
+    rows.push(delay_row(source.label, matching.map(one => one.delay)))
   }
 
   rows.push([missed_label, "{run.handovers.size - takeovers.size}", "-", "-", "-"])
@@ -192,6 +201,32 @@ fn traffic(run: Simulation) -> Text {
     ["  lost", "{run.backhaul.lost_count}"],
     ["readings resent", "{run.vehicles.sum(vehicle => vehicle.truck.resent_count)}"],
   ])
+}
+
+fn alarms(run: Simulation) -> Text {
+  var rows: List<List<Text>> = [["alarm", "count", "median ms", "95% ms", "worst ms"]]
+  logged = alarm_log.entries(run)
+  for rule, name in run.scenario.alarm_names {
+    rows.push(delay_row(name, logged.filter(one => one.alarm.rule == rule).map(one => one.delay)))
+  }
+
+  section("Alarms", 1, rows)
+}
+
+pub fn each_alarm(run: Simulation) -> Text {
+  var rows: List<List<Text>> = [["trip", "truck", "alarm", "station", "at s", "delay ms"]]
+  for one in alarm_log.entries(run) {
+    rows.push([
+      trip_number(one.alarm.trip),
+      run.scenario.truck_name(run.scenario.trip(one.alarm.trip).truck),
+      run.scenario.alarm_names[one.alarm.rule],
+      run.scenario.station_name(one.station),
+      "{one.due_at.seconds()}",
+      "{one.delay.ms()}",
+    ])
+  }
+
+  section("Each alarm", 4, rows)
 }
 
 expect tonne_km(1_249_999) == "1.2" and tonne_km(1_250_000) == "1.3" and tonne_km(0) == "0.0"

@@ -99,6 +99,7 @@ pub type Simulation {
   pub readonly stations: List<Station>,
   pub readonly vehicles: List<Vehicle>,
   pub readonly handovers: List<Handover> = [],
+  pub readonly began_at: Map<TripId, Duration> = Map(),  // A trip may have to wait for the last.
   pub readonly radio: Channel,
   pub readonly backhaul: Channel,
   pub readonly control_room: ControlRoom = ControlRoom.new(),
@@ -321,6 +322,7 @@ fn Simulation.start_due_trip(edit self, id: TruckId) {
   vehicle.truck.start_trip(next, origin)
   vehicle.drive = Drive.new(next, trip, @seed)
   vehicle.trips_to_come.pop_front()
+  @began_at[next] = @agenda.now
 }
 
 fn Simulation.cut_power(edit self, outage: Outage) {
