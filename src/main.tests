@@ -81,3 +81,35 @@ test "with no alarms, --alarms adds only its headings" with scenarios {
       == "{fork_report}\nEach alarm\n  trip  truck  alarm  station  at s  delay ms\n"
   })
 }
+
+test "only a trip's first spell gives an alarm, and ties go by trip and then rule" with scenarios {
+  with_tool(() => expect_case("first_spell_and_order", "--alarms"))
+}
+
+test "an alarm that's due at a handover waits for the takeover" with scenarios {
+  with_tool(() => expect_case("due_at_handover", "--handovers --alarms"))
+}
+
+test "an alarm waits for a gap, and for the last trip's readings" with scenarios {
+  with_tool(() => expect_case("gap_across_trips", "--alarms"))
+}
+
+test "an alarm is listed once, despite an outage and repeats" with scenarios {
+  with_tool(() => expect_case("outage_and_repeats", "--alarms"))
+}
+
+test "given readings go into the totals, and add no section" with scenarios {
+  with_tool(() => expect_case("readings_without_rules", ""))
+}
+
+test "simulated readings raise alarms too, which wait for room" with scenarios {
+  with_tool(() => expect_case("crowded_and_lossy", "--seed 7"))
+}
+
+test "a rule with two limits exits with 1" with scenarios {
+  with_tool(() => {
+    why = "must have exactly one of celsius_at_least, kpa_at_most and tonnes_at_least"
+    expect run_command("-", input: case_file("two_limits.json"))
+      == CommandResult { exit_code: 1, stderr: "haul: alarms[0]: {why}\n" }
+  })
+}

@@ -1,0 +1,20 @@
+{
+  "stations": [{"name": "pit"}, {"name": "ramp"}, {"name": "crusher"}],
+  "roads": [
+    {"from": "pit", "to": "ramp", "metres": 600},
+    {"from": "ramp", "to": "crusher", "metres": 600}
+  ],
+  "trips": [
+    {"truck": "T1", "route": ["pit", "ramp", "crusher"], "start": 0, "load_tonnes": 200, "readings": [
+      {"from": 21, "celsius": 100},
+      {"from": 28, "kpa": 500}
+    ]}
+  ],
+  "radio": {"delay_ms": 10, "jitter_ms": 0},
+  "backhaul": {"delay_ms": 200, "jitter_ms": 0, "repeat_percent": 90},
+  "outages": [{"station": "pit", "from": 26, "until": 100}],
+  "alarms": [
+    {"name": "hot", "celsius_at_least": 95, "seconds": 5},
+    {"name": "flat", "kpa_at_most": 600, "seconds": 5}
+  ]
+}
