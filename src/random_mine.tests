@@ -1,9 +1,11 @@
 // Small, crowded mines, with faults that range from none to the worst that a file may ask for.
 import json
 import random { Rng }
+import ./alarms { Limit, Rule }
 import ./scenario { Scenario }
 import ./scenario_file {
-  DeadZone, GapEntry, Link, MineFile, Name, OutageEntry, RoadEntry, StationEntry, TripEntry,
+  DeadZone, GapEntry, Link, MineFile, Name, OutageEntry, ReadingEntry, RoadEntry, StationEntry,
+  TripEntry,
 }
 
 const names: List<Text> = ["a", "b", "c", "d", "e"]
@@ -85,4 +87,31 @@ fn random_link(edit rng: Rng) -> Link {
     loss_percent: pick(edit rng, [0, 0, 10, 50, 90]),
     repeat_percent: pick(edit rng, [0, 20, 90]),
   }
+}
+
+// The same mine, with alarm rules that both given and simulated readings sometimes meet.
+pub fn random_mine_with_alarms(seed: Int) -> Scenario {
+  var plan = random_mine(seed), rng = random.stream(seed, 1)
+  for edit trip in plan.trips { trip.readings = random_readings(edit rng) }
+  for at in 0..rng.between(1, 4) {
+    limit = pick<Limit>(edit rng, [:celsius_at_least(50), :kpa_at_most(695), :tonnes_at_least(220)])
+    plan.alarm_names.push("rule{at}")
+    plan.policy.rules.push(Rule { limit, seconds: pick(edit rng, [1, 2, 5, 30]) })
+  }
+
+  plan
+}
+
+fn random_readings(edit rng: Rng) -> List<ReadingEntry> {
+  var entries = List<ReadingEntry>(), from = -1
+  for _ in 0..rng.below(6) {
+    from += rng.between(1, 20)
+    entries.push(match rng.below(3) {
+      0 => ReadingEntry { from, celsius: rng.between(49, 50) }
+      1 => ReadingEntry { from, kpa: rng.between(695, 696) }
+      else => ReadingEntry { from, tonnes: rng.between(219, 220) }
+    })
+  }
+
+  entries
 }

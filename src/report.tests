@@ -1,7 +1,7 @@
 // These tests read the printed report back, and work each figure out again from the run.
 import ./guess_model { plain_guesses }
-import ./model { plain_totals, steps_of }
-import ./random_mine { random_mine }
+import ./model { plain_alarms, plain_totals, steps_of }
+import ./random_mine { random_mine, random_mine_with_alarms }
 
 // Returns each line of the section with this title, with one space between its words.
 fn lines_of(report: Str, title: Str) -> List<Text> {
@@ -150,4 +150,72 @@ test "every figure in the report is right, on mines that tell the figures apart"
   }
 
   expect wastes_seen == Set.of(wastes) and has_three_delays
+}
+
+// Works out the second at which each trip begins from the mine alone.
+fn plain_beginnings(run: Simulation, seed: Int) -> Map<Int, Int> {
+  trips = run.scenario.trips
+  var beginnings = Map<Int, Int>(), free_at = Map<Int, Int>()
+  for at in List.filled_by(trips.size, at => at).sorted_by(at => trips[at].start) {
+    truck = Int(trips[at].truck)
+    beginnings[at] = max(trips[at].start.seconds(), free_at.get(truck) else 0)
+    free_at[truck] = beginnings[at] + steps_of(TripId(at), trips[at], seed).size
+  }
+
+  beginnings
+}
+
+data PlainAlarm { second: Int, trip: Int, rule: Int, station: Text, delay_ms: Int }
+
+// Only who was heard first, and when, comes from the run.
+fn plain_alarm_log(run: Simulation, seed: Int) -> List<PlainAlarm> {
+  beginnings = plain_beginnings(run, seed)
+  var log = List<PlainAlarm>()
+  for at, trip in run.scenario.trips {
+    samples = steps_of(TripId(at), trip, seed).map(step => step.sample)
+    for alarm in plain_alarms(TripId(at), run.scenario.policy.rules, samples) {
+      hearing = run.control_room.heard[alarm]
+      second = beginnings[at] + alarm.number + 1
+      station = run.scenario.station_name(hearing.station)
+      delay_ms = hearing.at.ms() - second * 1000
+      expect delay_ms >= run.scenario.radio.delay_ms + run.scenario.backhaul.delay_ms
+      log.push(PlainAlarm { second, trip: at, rule: alarm.rule, station, delay_ms })
+    }
+  }
+
+  // The sort is stable, and they're already in order of trip and rule.
+  log.sorted_by(one => one.second)
+}
+
+fn expect_true_alarm_report(run: Simulation, seed: Int) {
+  log = plain_alarm_log(run, seed)
+  var rows: List<Text> = ["alarm count median ms 95% ms worst ms"]
+  for rule, name in run.scenario.alarm_names {
+    ms = log.filter(one => one.rule == rule).map(one => one.delay_ms)
+    figures = [50, 95, 100].map(percent => plain_percentile(ms, percent))
+    rows.push("{name} {ms.size} {figures.join(" ")}")
+  }
+
+  var lines: List<Text> = ["trip truck alarm station at s delay ms"]
+  for one in log {
+    truck = run.scenario.truck_name(run.scenario.trips[one.trip].truck)
+    lines.push("{one.trip + 1} {truck} rule{one.rule} {one.station} {one.second} {one.delay_ms}")
+  }
+
+  expect lines_of(summary(run), "Alarms") == rows
+  expect lines_of(each_alarm(run), "Each alarm") == lines
+}
+
+test "every figure is right on mines with given readings and alarms, of which there are plenty" {
+  set_time_limit(120s)
+  var alarm_count = 0, chance_count = 0
+  for seed in 0..100 {
+    run = simulation.run(random_mine_with_alarms(seed), seed)
+    expect_true_report(run, seed)
+    expect_true_alarm_report(run, seed)
+    alarm_count += run.control_room.heard.size
+    chance_count += run.scenario.trips.size * run.scenario.alarm_names.size
+  }
+
+  expect alarm_count >= 300 and chance_count - alarm_count >= 300
 }
