@@ -1,5 +1,5 @@
 #!/bin/sh
-# Runs the built program, $PROGRAM, on a large mine, and on a backlog of a million readings.
+# Runs the built program, $PROGRAM, on a large mine with and without alarms, and on a backlog of a million readings.
 set -eu
 
 # Expects the report's line of totals to have this many readings and metres.
@@ -34,6 +34,16 @@ awk 'BEGIN {
 }' > fleet.json
 "$PROGRAM" fleet.json > fleet.out
 expect_totals fleet.out 1800000 18000000
+
+# The same mine with the most rules that it may have. Every trip meets each of them, in 45 s steps.
+rules=$(awk 'BEGIN {
+  for (r = 1; r <= 10; r++)
+    printf "%s{\"name\": \"r%d\", \"kpa_at_most\": 2000, \"seconds\": %d}", (r > 1 ? ", " : ""), r, 45 * r
+}')
+sed "s/\"gaps\"/\"alarms\": [$rules], \"gaps\"/" fleet.json | "$PROGRAM" - --alarms > alarms.out
+head -n "$(wc -l < fleet.out)" alarms.out | cmp - fleet.out
+listed=$(awk '$3 ~ /^r[0-9]+$/ { lines++; if (!seen[$1, $3]++) alarms++ } END { print lines, alarms }' alarms.out)
+[ "$listed" = "36000 36000" ] || { echo "expected 36000 alarms, once each, but got $listed"; exit 1; }
 
 # The whole of a very slow trip is in one gap.
 "$PROGRAM" - > backlog.out <<'JSON'
