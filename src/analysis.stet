@@ -2,7 +2,7 @@
 //
 // A state always covers the first readings of one trip, with none missing. So of two states for a
 // trip, the one with more readings includes the other, and no two ever have to be merged.
-import ./alarms { Alarm, Rule, Watch }
+import ./alarms { Alarm, Rule, Watch, watch_is_right }
 import ./history { History }
 import ./ids { TripId }
 
@@ -69,6 +69,9 @@ pub type TripState {
   claim @totals.current_hot_seconds == last_hot_spell(@counted)
   claim @totals.longest_hot_seconds == longest_hot_spell(@counted)
 
+  // And so do its alarms.
+  claim every watch in @watches { watch.samples() == @counted.map(reading => reading.sample) }
+
 // How many readings at the end of the list are hot.
 spec fn last_hot_spell(readings: [Reading]) -> Int {
   last_cool = readings.find_last_where(reading => reading.sample.tire_celsius < 85) else -1
@@ -93,10 +96,20 @@ pub fn TripState.new(trip: TripId, rules: [Rule]) -> TripState {
   TripState { trip, watches: rules.map(rule => Watch.new(rule)) }
 }
 
+pub fn TripState.has_alarm(self, alarm: Alarm) -> Bool {
+  alarm.trip == @trip and @watches.get(alarm.rule) is some(watch) and watch.due == alarm.number
+}
+
 // Returns the alarms that the counted readings call for, in the order of their rules.
 pub fn TripState.alarms(self) -> List<Alarm> {
+  claim every alarm: Alarm { result.has(alarm) == @has_alarm(alarm) }
+
   var found = List<Alarm>()
   for rule, watch in @watches {
+    invariant every alarm: Alarm {
+      found.has(alarm) == (alarm.rule < rule and @has_alarm(alarm))
+    }
+
     if watch.due is some(number) { found.push(Alarm { trip: @trip, rule, number }) }
   }
 
@@ -104,7 +117,28 @@ pub fn TripState.alarms(self) -> List<Alarm> {
 }
 
 pub spec fn TripState.is_true_to(self, history: History) -> Bool {
-  every reading in @counted { history.has(reading) }
+  @rules() == history.rules and every reading in @counted { history.has(reading) }
+}
+
+spec fn TripState.rules(self) -> [Rule] { @watches.map(watch => watch.rule) }
+
+// A true state has just the alarms that were due at the readings that it has counted.
+pub proof fn alarms_are_right(state: TripState, history: History) {
+  require state.is_true_to(history)
+  claim every alarm: Alarm {
+    state.has_alarm(alarm)
+      == (alarm.trip == state.trip and alarm.number < state.count and history.calls_for(alarm))
+  }
+
+  samples = history.samples(state.trip)
+  prove state.counted.map(reading => reading.sample).is_prefix_of(samples)
+  prove every watch in state.watches {
+    every number: Size {
+      (watch.due == number) == (number < state.count and watch.rule.is_due_at(samples, number))
+    }
+  } by {
+    watch_is_right(watch, samples)
+  }
 }
 
 // It has counted just these samples, in this order.
@@ -119,7 +153,7 @@ pub spec fn TripState.includes(self, reading: Reading) -> Bool {
 // Counts the reading if it's the next one of this trip. A repeat, one that's early and one from
 // another trip are all ignored, so a sender may safely offer any reading at any time.
 pub fn TripState.offer(edit self, reading: Reading) {
-  claim @trip == old @trip
+  claim @trip == old @trip and @rules() == old @rules()
   claim if reading.trip == old @trip and reading.number == old @count {
     @counted == old @counted + [reading]
   } else {

@@ -55,5 +55,5 @@ pub fn Disk.receipt(self, trip: TripId) -> Receipt? {
 }
 
 pub fn Disk.has_alarm(self, alarm: Alarm) -> Bool {
-  @states.get(alarm.trip) is some(saved) and saved.alarms().has(alarm)
+  @states.get(alarm.trip) is some(saved) and saved.has_alarm(alarm)
 }

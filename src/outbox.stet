@@ -1,6 +1,7 @@
 // The alarms that a station has come upon, and whether the control room has answered them.
 import ./alarms { Alarm }
 import ./disk { Disk }
+import ./history { History }
 
 pub type Outbox {
   pub readonly waiting: Set<Alarm> = Set(),
@@ -8,6 +9,12 @@ pub type Outbox {
 }
 
 pub fn Outbox.new() -> Outbox { Outbox {} }
+
+pub spec fn Outbox.knows(self, alarm: Alarm) -> Bool { @waiting.has(alarm) or @answered.has(alarm) }
+
+pub spec fn Outbox.is_true_to(self, history: History) -> Bool {
+  every alarm in @waiting { history.calls_for(alarm) }
+}
 
 // Returns whether the alarm is new here, and so has to be sent.
 pub fn Outbox.raise(edit self, alarm: Alarm) -> Bool {

@@ -2,7 +2,7 @@
 import random
 import ./agenda { Agenda }
 import ./alarms { Alarm }
-import ./analysis { Reading, TripState }
+import ./analysis { Reading, TripState, alarms_are_right }
 import ./backlog { Backlog }
 import ./control_room { ControlRoom }
 import ./disk { Receipt }
@@ -13,7 +13,7 @@ import ./memory { copy_lifetime }
 import ./messages { Note, Source, Status, Upload, Visit }
 import ./network { Channel, Gaps }
 import ./scenario { Gap, Outage, Scenario, Trip }
-import ./station { Action, Station }
+import ./station { Action, Station, raises }
 import ./truck { Truck }
 
 type Event =
@@ -35,6 +35,7 @@ spec fn Event.is_true_to(self, history: History) -> Bool {
     :upload(_, upload) => upload.is_true_to(history)
     :note(_, note) => note.is_true_to(history)
     :written(_, _, _, state) => state.is_true_to(history)
+    :alarm(_, alarm) => history.calls_for(alarm)
     else => true
   }
 }
@@ -110,7 +111,7 @@ pub type Simulation {
   power: List<Power>,
   gaps: Gaps = Gaps.new(),
   agenda: Agenda<Event> = Agenda.new(),
-  history: ProofOnly<History> = proof_only(History {}),  // Only `drive_on` adds to it.
+  history: ProofOnly<History>,  // Only `drive_on` adds to it.
 }
   claim every method { identical(@scenario, old @scenario) }
   claim every at, station in @stations { Int(station.disk.station) == at }
@@ -139,6 +140,25 @@ pub type Simulation {
     0 <= Int(trip) < @scenario.trips.size or @history.samples(trip).is_empty()
   }
 
+  // The control room has only alarms that the readings call for, by the mine's rules. It has each
+  // one that a station has had an answer for, or will have.
+  claim @history.rules == @scenario.policy.rules
+  claim every alarm, _ in @control_room.heard { @history.calls_for(alarm) }
+  claim every station in @stations {
+    every alarm in station.outbox.answered { @control_room.heard.has(alarm) }
+  }
+
+  claim every event in @agenda.events() {
+    if event is :answer(_, alarm) { @control_room.heard.has(alarm) }
+  }
+
+  // No event leaves a waiting alarm without its timer.
+  claim every method {
+    every id: StationId, alarm: Alarm {
+      if (old self).will_repeat(id, alarm) { @will_repeat(id, alarm) }
+    }
+  }
+
   // No event leaves a truck that has work to do without its next second.
   claim every method {
     @vehicles.size == old @vehicles.size and every at in 0..@vehicles.size {
@@ -151,6 +171,17 @@ spec fn Simulation.looks_after(self, id: TruckId) -> Bool {
   (@vehicles.get(Int(id)) is some(vehicle) and vehicle.is_finished())
     or any event in @agenda.events() { event is :tick(truck) and truck == id }
 }
+
+// If the alarm is waiting at this station, it has a timer to come.
+spec fn Simulation.will_repeat(self, id: StationId, alarm: Alarm) -> Bool {
+  not (@stations.get(Int(id)) is some(station) and station.outbox.waiting.has(alarm))
+    or any event in @agenda.events() {
+      event is :alarm_timer(owner, timed) and owner == id and timed == alarm
+    }
+}
+
+// By the mine's rules, the readings that have been taken call for this alarm.
+pub spec fn Simulation.calls_for(self, alarm: Alarm) -> Bool { @history.calls_for(alarm) }
 
 // Every trip has been driven, and all of its readings are confirmed.
 pub spec fn Simulation.is_finished(self) -> Bool {
@@ -165,6 +196,7 @@ spec fn is_honored(receipt: Receipt?, stations: [Station]) -> Bool {
 pub fn Simulation.new(scenario: Scenario, seed: Int) -> Simulation {
   claim identical(result.scenario, scenario)
   claim every at in 0..result.vehicles.size { result.looks_after(TruckId(at)) }
+  claim every station in result.stations { station.outbox.waiting.is_empty() }
 
   var simulation = Simulation {
     scenario,
@@ -179,6 +211,7 @@ pub fn Simulation.new(scenario: Scenario, seed: Int) -> Simulation {
     alarm_backhaul: Channel.new(scenario.backhaul, random.stream(seed, -3)),
     seed,
     power: List.filled(scenario.stations.size, Power {}),
+    history: proof_only(History { rules: scenario.policy.rules }),
   }
 
   for gap in scenario.gaps {
@@ -233,9 +266,25 @@ fn Vehicle.new(id: TruckId, trips: List<TripId>, scenario: Scenario) -> Vehicle 
 pub fn run(scenario: Scenario, seed: Int) -> Simulation {
   claim identical(result.scenario, scenario) and result.is_finished()
 
+  // The control room ends up with each alarm that the trips' readings call for, and no other.
+  claim every alarm: Alarm {
+    result.control_room.heard.has(alarm) == result.calls_for(alarm)
+  }
+
   var simulation = Simulation.new(scenario, seed)
   while simulation.step() {
     invariant every at in 0..simulation.vehicles.size { simulation.looks_after(TruckId(at)) }
+    invariant every id: StationId, alarm: Alarm { simulation.will_repeat(id, alarm) }
+  }
+
+  prove every at, station in simulation.stations {
+    every alarm in station.outbox.waiting { not simulation.will_repeat(StationId(at), alarm) }
+  }
+
+  prove every alarm: Alarm {
+    if simulation.calls_for(alarm) { simulation.control_room.heard.has(alarm) }
+  } by {
+    if simulation.calls_for(alarm) { no_alarm_is_lost(simulation, alarm) }
   }
 
   simulation
@@ -390,8 +439,19 @@ fn Simulation.finish_write(edit self, id: StationId, truck: TruckId, state: Trip
 fn Simulation.carry_out(edit self, id: StationId, actions: [Action]) {
   proved require every action in actions { is_honored(action.receipt(), @stations) }
   proved require every action in actions { action.is_true_to(@history) }
+  claim every alarm: Alarm {
+    if raises(actions, alarm) { @will_repeat(id, alarm) }
+  }
 
-  for action in actions {
+  for done, action in actions {
+    invariant every alarm: Alarm {
+      if raises(actions[..done], alarm) { @will_repeat(id, alarm) }
+    }
+
+    invariant every other: StationId, alarm: Alarm {
+      if (old self).will_repeat(other, alarm) { @will_repeat(other, alarm) }
+    }
+
     // The prover can find this by itself, but only slowly.
     invariant every truck: TruckId {
       if (old self).looks_after(truck) { @looks_after(truck) }
@@ -411,12 +471,20 @@ fn Simulation.carry_out(edit self, id: StationId, actions: [Action]) {
 }
 
 fn Simulation.send_alarm(edit self, id: StationId, alarm: Alarm) {
+  proved require @history.calls_for(alarm)
+  claim @will_repeat(id, alarm)
+  claim every truck: TruckId {
+    if (old self).looks_after(truck) { @looks_after(truck) }
+  }
+
   for delay in @alarm_backhaul.send() { @agenda.add(delay, :alarm(id, alarm)) }
   @agenda.add(1s, :alarm_timer(id, alarm))
 }
 
 // A station with no power sends nothing, and takes up its saved alarms as soon as it's back.
 fn Simulation.repeat_alarm(edit self, id: StationId, alarm: Alarm) {
+  claim @will_repeat(id, alarm)
+
   if not @stations[Int(id)].outbox.waiting.has(alarm) { return }
   if @has_power(id) {
     @send_alarm(id, alarm)
@@ -426,6 +494,8 @@ fn Simulation.repeat_alarm(edit self, id: StationId, alarm: Alarm) {
 }
 
 fn Simulation.deliver_alarm(edit self, from: StationId, alarm: Alarm) {
+  proved require @history.calls_for(alarm)
+
   @control_room.hear(alarm, from, @agenda.now)
   for delay in @alarm_backhaul.send() { @agenda.add(delay, :answer(from, alarm)) }
 }
@@ -488,4 +558,36 @@ pub proof fn no_reading_is_lost(mine: Simulation, reading: Reading) {
   owner = mine.vehicles[Int(mine.scenario.trips[Int(reading.trip)].truck)]
   prove owner.itinerary.has(reading.trip)
   prove any backlog in owner.truck.backlogs { backlog.trip == reading.trip }
+}
+
+// At any moment, each alarm that's due has reached the control room, or is waiting at a station
+// that has saved it, or else its truck still has the reading that will raise it.
+pub proof fn no_alarm_is_lost(mine: Simulation, alarm: Alarm) {
+  require mine.calls_for(alarm)
+  claim mine.control_room.heard.has(alarm)
+    or (any station in mine.stations {
+      station.disk.has_alarm(alarm) and station.outbox.waiting.has(alarm)
+    })
+    or any vehicle in mine.vehicles {
+      any backlog in vehicle.truck.backlogs {
+        backlog.trip == alarm.trip
+          and backlog.discarded <= alarm.number < backlog.readings_taken().size
+      }
+    }
+
+  samples = mine.history.samples(alarm.trip)
+  prove alarm.number < samples.size
+  no_reading_is_lost(mine, Reading {
+    trip: alarm.trip,
+    number: alarm.number,
+    sample: samples[alarm.number],
+  })
+
+  prove every station in mine.stations {
+    if station.disk.states.get(alarm.trip) is some(saved) and alarm.number < saved.count {
+      station.disk.has_alarm(alarm)
+    }
+  } by {
+    if station.disk.states.get(alarm.trip) is some(saved) { alarms_are_right(saved, mine.history) }
+  }
 }

@@ -1,7 +1,7 @@
 // The rules that a station follows. Each event returns what the station does about it. A station
 // that's waiting for something asks again when the truck next uploads. Only alarms have a timer.
 import ./alarms { Alarm, Rule }
-import ./analysis { TripState }
+import ./analysis { TripState, alarms_are_right }
 import ./disk { Disk, Receipt }
 import ./history { History }
 import ./ids { StationId, TruckId }
@@ -29,7 +29,8 @@ pub type Action =
 
 pub spec fn Action.is_true_to(self, history: History) -> Bool {
   match self {
-    :reply(_, _) | :raise(_) => true
+    :reply(_, _) => true
+    :raise(alarm) => history.calls_for(alarm)
     :tell(_, note) => note.is_true_to(history)
     :write(_, state) => state.is_true_to(history)
   }
@@ -37,6 +38,10 @@ pub spec fn Action.is_true_to(self, history: History) -> Bool {
 
 pub spec fn Action.receipt(self) -> Receipt? {
   if self is :reply(_, status) { status.receipt } else { none }
+}
+
+pub spec fn raises(actions: [Action], alarm: Alarm) -> Bool {
+  any action in actions { action is :raise(raised) and raised == alarm }
 }
 
 spec fn copied_along(actions: [Action]) -> [Exit] {
@@ -75,6 +80,13 @@ pub type Station {
     identical(@turns, old @turns) and identical(@counted_turns, old @counted_turns)
   }
 
+  // Each alarm on its disk is waiting to be answered, or has been. No power cut changes that.
+  claim every alarm: Alarm {
+    if @disk.has_alarm(alarm) { @outbox.knows(alarm) }
+  }
+
+  claim every method except [hear_answer] { identical(@outbox.answered, old @outbox.answered) }
+
   // It never makes up a reading. The methods that are given readings have claims of their own.
   claim every method except [hear_upload, feed_session, hear_note, finish_write] {
     every history: History {
@@ -87,7 +99,15 @@ pub fn Station.new(id: StationId, capacity: Size, policy: Policy) -> Station {
 }
 
 pub spec fn Station.is_true_to(self, history: History) -> Bool {
-  @memory.is_true_to(history) and @disk.is_true_to(history)
+  @policy.rules == history.rules
+    and @memory.is_true_to(history)
+    and @disk.is_true_to(history)
+    and @outbox.is_true_to(history)
+}
+
+// Each alarm that has begun to wait is sent.
+pub spec fn Station.sends_new_alarms(self, before: Station, actions: [Action]) -> Bool {
+  every alarm in @outbox.waiting { before.outbox.waiting.has(alarm) or raises(actions, alarm) }
 }
 
 // Nothing that it holds, sends or writes has a reading that no truck took.
@@ -127,6 +147,7 @@ fn Station.note_visit(edit self, truck: TruckId, visit: Visit) -> Bool {
 
 pub fn Station.hear_upload(edit self, upload: Upload, now: Duration) -> List<Action> {
   claim @confirms_only_saved(result)
+  claim @sends_new_alarms(old self, result)
   claim every history: History {
     if (old self).is_true_to(history) and upload.is_true_to(history) {
       @stays_true_to(history, result)
@@ -151,6 +172,7 @@ pub fn Station.hear_upload(edit self, upload: Upload, now: Duration) -> List<Act
 
 fn Station.feed_session(edit self, upload: Upload, now: Duration) -> List<Action> {
   claim @confirms_only_saved(result)
+  claim @sends_new_alarms(old self, result)
   claim every history: History {
     if (old self).is_true_to(history) and upload.is_true_to(history) {
       @stays_true_to(history, result)
@@ -179,8 +201,28 @@ fn Station.feed_session(edit self, upload: Upload, now: Duration) -> List<Action
 
 // Sends those of the state's alarms that aren't already waiting or answered.
 fn raise_alarms(edit outbox: Outbox, state: TripState) -> List<Action> {
+  claim identical(outbox.answered, old outbox.answered)
+  claim every alarm: Alarm {
+    outbox.knows(alarm) == ((old outbox).knows(alarm) or state.has_alarm(alarm))
+  }
+
+  claim every alarm in outbox.waiting { (old outbox).waiting.has(alarm) or raises(result, alarm) }
+  claim every action in result { action is :raise(alarm) and state.has_alarm(alarm) }
+  claim every history: History {
+    if state.is_true_to(history) and (old outbox).is_true_to(history) {
+      outbox.is_true_to(history) and every action in result { action.is_true_to(history) }
+    }
+  } by {
+    if state.is_true_to(history) { alarms_are_right(state, history) }
+  }
+
   var actions = List<Action>()
-  for alarm in state.alarms() {
+  alarms = state.alarms()
+  for done, alarm in alarms {
+    invariant every other: Alarm {
+      outbox.knows(other) == ((old outbox).knows(other) or alarms[..done].has(other))
+    }
+
     if outbox.raise(alarm) { actions.push(:raise(alarm)) }
   }
 
@@ -226,6 +268,7 @@ spec fn Station.has_counted(self, truck: TruckId, turn: Turn) -> Bool {
 
 pub fn Station.hear_note(edit self, note: Note, now: Duration) -> List<Action> {
   claim @confirms_only_saved(result)
+  claim @sends_new_alarms(old self, result)
   claim every history: History {
     if (old self).is_true_to(history) and note.is_true_to(history) {
       @stays_true_to(history, result)
@@ -296,6 +339,7 @@ pub fn Station.finish_write(
   now: Duration,
 ) -> List<Action> {
   claim @confirms_only_saved(result)
+  claim @sends_new_alarms(old self, result)
   claim every history: History {
     if (old self).is_true_to(history) and state.is_true_to(history) {
       @stays_true_to(history, result)
@@ -304,15 +348,19 @@ pub fn Station.finish_write(
 
   @expire(now)
   @disk.save(state)
-  session = @memory.session(truck) else return []
-  if session.state.trip != state.trip or session.is_behind() { return [] }
-  @serve(truck)
+
+  // Its alarms were raised as it was counted. This keeps the rule whoever asked for the write.
+  raised = raise_alarms(edit @outbox, state)
+  session = @memory.session(truck) else return raised
+  if session.state.trip != state.trip or session.is_behind() { return raised }
+  @serve(truck) + raised
 }
 
 // Tells the truck how far its session has got, and saves and copies the state when that's due. Once
 // the whole trip is saved, it ends the session.
 fn Station.serve(edit self, truck: TruckId) -> List<Action> {
   claim @confirms_only_saved(result)
+  claim identical(@outbox, old @outbox)
   claim every history: History {
     if (old self).is_true_to(history) { @stays_true_to(history, result) }
   }
