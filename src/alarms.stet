@@ -35,10 +35,6 @@ pub proof fn due_is_settled(rule: Rule, first: [Sample], all: [Sample]) {
   claim every number: Int {
     rule.is_due_at(first, number) == (number < first.size and rule.is_due_at(all, number))
   }
-
-  prove every number in 0..first.size {
-    rule.completes_spell(first, number) == rule.completes_spell(all, number)
-  }
 }
 
 // `rule` is a position among the mine's rules, and `number` is that of the reading at which the
@@ -95,7 +91,6 @@ pub fn Watch.observe(edit self, number: Size, sample: Sample) {
   proved require number == @samples().size
   claim @rule == old @rule and @samples() == old @samples() + [sample]
 
-  proof due_is_settled(@rule, @seen, @seen + [sample])
   @seen = proof_only(@seen + [sample])
   @spell = if @rule.limit.is_met_by(sample) { @spell + 1 } else { 0 }
   if @due is none and @spell >= @rule.seconds { @due = number }

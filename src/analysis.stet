@@ -106,10 +106,6 @@ pub fn TripState.alarms(self) -> List<Alarm> {
 
   var found = List<Alarm>()
   for rule, watch in @watches {
-    invariant every alarm: Alarm {
-      found.has(alarm) == (alarm.rule < rule and @has_alarm(alarm))
-    }
-
     if watch.due is some(number) { found.push(Alarm { trip: @trip, rule, number }) }
   }
 
@@ -131,7 +127,6 @@ pub proof fn alarms_are_right(state: TripState, history: History) {
   }
 
   samples = history.samples(state.trip)
-  prove state.counted.map(reading => reading.sample).is_prefix_of(samples)
   prove every watch in state.watches {
     every number: Size {
       (watch.due == number) == (number < state.count and watch.rule.is_due_at(samples, number))

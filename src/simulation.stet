@@ -277,6 +277,7 @@ pub fn run(scenario: Scenario, seed: Int) -> Simulation {
     invariant every id: StationId, alarm: Alarm { simulation.will_repeat(id, alarm) }
   }
 
+  // No timer is left, so no alarm is waiting. And no truck has a reading, so each has been heard.
   prove every at, station in simulation.stations {
     every alarm in station.outbox.waiting { not simulation.will_repeat(StationId(at), alarm) }
   }
@@ -443,11 +444,7 @@ fn Simulation.carry_out(edit self, id: StationId, actions: [Action]) {
     if raises(actions, alarm) { @will_repeat(id, alarm) }
   }
 
-  for done, action in actions {
-    invariant every alarm: Alarm {
-      if raises(actions[..done], alarm) { @will_repeat(id, alarm) }
-    }
-
+  for action in actions {
     invariant every other: StationId, alarm: Alarm {
       if (old self).will_repeat(other, alarm) { @will_repeat(other, alarm) }
     }
@@ -576,7 +573,6 @@ pub proof fn no_alarm_is_lost(mine: Simulation, alarm: Alarm) {
     }
 
   samples = mine.history.samples(alarm.trip)
-  prove alarm.number < samples.size
   no_reading_is_lost(mine, Reading {
     trip: alarm.trip,
     number: alarm.number,
