@@ -24,7 +24,7 @@ type Event =
   | tick(TruckId)
   | upload(StationId, Upload)
   | status(TruckId, Status)
-  | note(StationId, Note)
+  | note(StationId, Frozen<Note>)  // Held in place, a note would make every event larger.
   | written(StationId, cuts_before: Size, TruckId, TripState)
   | alarm(StationId, Alarm)   // From that station to the control room.
   | answer(StationId, Alarm)  // From the control room to that station.
@@ -458,7 +458,9 @@ fn Simulation.carry_out(edit self, id: StationId, actions: [Action]) {
       :reply(truck, status) => if @in_contact(id, truck) {
         for delay in @radio.send() { @agenda.add(delay, :status(truck, status)) }
       }
-      :tell(to, note) => for delay in @backhaul.send() { @agenda.add(delay, :note(to, note)) }
+      :tell(to, note) => for delay in @backhaul.send() {
+        @agenda.add(delay, :note(to, Frozen.of(note)))
+      }
       :write(truck, state) => {
         @agenda.add(@scenario.save_time, :written(id, @power[Int(id)].cuts, truck, state))
       }

@@ -196,7 +196,7 @@ fn Station.feed_session(edit self, upload: Upload, now: Duration) -> List<Action
 
   // A session can only be behind a receipt, but this upload may be from before the truck had one.
   receipt = upload.receipt else return raised
-  raised + [:tell(receipt.station, :fetch(truck, upload.trip, @id))]
+  [Action.tell(receipt.station, :fetch(truck, upload.trip, @id))] + raised
 }
 
 // Sends those of the state's alarms that aren't already waiting or answered.
