@@ -1,13 +1,15 @@
 # haul
 
 Simulates roadside stations that pass each haul truck's running trip analysis ahead along its route.
-Give it a mine's roads, trips and radio gaps. It reports trip totals, handover delays and wasted
-preparations. The same file and seed always give the same report.
+Give it a mine's roads, trips and radio gaps. It reports trip totals, handover delays, wasted
+preparations and how soon alarms reach the control room. The same file and seed always give the same
+report.
 
     stet build
     tmp/main examples/fork.json --handovers      # three trips, with each handover listed
     tmp/main examples/pilbara.json --seed 7      # six trucks, with gaps, losses and an outage
     tmp/main examples/pilbara.json --copies 0    # the same mine with no preparation, to compare
+    tmp/main test/cases/gap_across_trips.json --alarms    # two staged failures, in a radio gap
 
 A file named `-` is standard input. It exits with 1 for a mistake in the mine, 2 for a bad option or
 a file that can't be read, and 3 if output was lost.
@@ -22,6 +24,9 @@ a file that can't be read, and 3 if output was lost.
   rest. The other copies are withdrawn.
 - **After a wrong guess** there's no copy, so the station fetches the saved state from the station on
   the truck's receipt. It does the same if its copy is stale, and lacks a discarded reading.
+- The **control room** (src/control_room.stet) is always on, and is reached over the backhaul. A
+  station sends it an alarm as soon as it counts the due reading, or takes over a state that has the
+  alarm. While it has power it repeats that each second, until it hears the answer.
 
 ## A mine
 A JSON object, as in examples/. Times are whole seconds from the start, up to 366 days. Values in
@@ -31,12 +36,24 @@ brackets are defaults, and only the first three fields are required.
 |-|-|
 | `stations` | Each has a `name`, and `memory` for that many trip states (8). |
 | `roads` | Each joins `from` and `to`, both ways, and is `metres` long, up to 1,000 km. It may have `dead_zones`, stretches with no radio between `from_metres` and `to_metres`. |
-| `trips` | Each has a `truck`, a `route` of station names, a `start` (0), `load_tonnes` (0, up to 10,000) and `speed_kmh` (30, up to 1,000). |
+| `trips` | Each has a `truck`, a `route` of station names, a `start` (0), `load_tonnes` (0, up to 10,000) and `speed_kmh` (30, up to 1,000). It may have `readings`, as below. |
 | `gaps` | Each has no radio between `from` and `until`. Name a `station`, a `truck` or both to narrow it. |
 | `outages` | Each cuts a `station`'s power between `from` and `until`. |
 | `radio`, `backhaul` | The links to trucks and among stations: `delay_ms` (20), `jitter_ms` (10), `loss_percent` (0) and `repeat_percent` (0). Times go up to a minute, and percentages to 90. |
 | `copies` | How many turns a station prepares for (2). |
 | `save_every`, `save_ms` | Readings between saves (10, up to 60), and how long a save takes (50, up to a minute). |
+| `alarms` | Up to 10 rules, as below. |
+
+**Given readings** stage a failure, or replay one: `[{"from": 30, "celsius": 96}, {"from": 50, "kpa":
+580}]`. `from` is a second of the trip, whose first reading is at 1, and has to rise from entry to
+entry. 0 means from the start. An entry gives one or more of `celsius` (-50 to 300), `kpa` (0 to 2,000)
+and `tonnes` (0 to 10,000), in whole numbers. Each holds exactly until a later entry changes it or the
+trip ends. All other values are simulated as before, so a given temperature doesn't raise the pressure.
+
+**An alarm rule** looks like `{"name": "hot", "celsius_at_least": 95, "seconds": 15}`. It has a name of
+its own, exactly one of `celsius_at_least`, `kpa_at_most` and `tonnes_at_least`, and `seconds` (1, up to
+3,600). Its alarm is due at the reading that completes that many in a row that meet it. A spell carries
+on across handovers but not into the next trip, and only a trip's first one gives an alarm.
 
 ## The report
 - **Trips** are numbered in the file's order, and their totals are read from the stations' disks.
@@ -55,10 +72,20 @@ brackets are defaults, and only the first three fields are required.
 
   If a route passes the sender more than once, each copy is judged by the pass that sent it. A copy
   that's used, stale, evicted, expired or lost in an outage is in that row, right or wrong.
+- **Alarms** has a row for each rule, if the mine has any. A delay runs from when the due reading was
+  taken until the control room first hears the alarm. `--alarms` lists each one, with the station that
+  was heard first and the mine's second when it was due. Alarms change nothing in the other sections,
+  and Traffic doesn't count their messages.
 
 ## Limits
-- **Sensors are simulated,** from each trip's load and speed and the seed. A mine can't supply real
-  readings.
+- **Sensors are simulated,** from each trip's load and speed and the seed, except for the values that
+  its `readings` give. Distance can't be given.
+- **An alarm waits for gaps, room and earlier readings.** A truck raises none itself, and uploads in
+  the usual order. So the due reading waits for radio contact, for room at a station, for a takeover,
+  which may wait for a station that's down, and for all earlier readings, including an earlier trip's.
+  The delay has no upper bound.
+- **An alarm that a station hasn't got through waits for its power,** unless another station takes
+  over the trip.
 - **Memory is counted in trip states,** which are all one size. Unfinished saves take none, so with
   slow saves a station that has room for one state may be writing dozens.
 - **Disks never fail or fill, and every outage ends.** An outage empties a station's memory and leaves
@@ -90,11 +117,15 @@ or reordered (src/simulation.stet):
   Its distance, haulage and tire figures come from just those readings.
 - A station's sessions and copies together never exceed the memory that the mine gives it. Unfinished
   saves don't count toward that.
+- When a run ends, the control room has each alarm that the trips' readings call for by the mine's
+  rules, once, and no other. It never has a false one along the way.
+- No alarm is ever lost. At every moment, each that's due has reached the control room, or is on the
+  disk of a station that's waiting for its answer, or its truck still has the due reading.
 
-These proofs begin at the parsed mine, and take the simulated sensors' word for each sample and for
-when a trip has ended. `Simulation.drive_on` notes the samples in a history that only proofs see
-(src/history.stet). The proofs stop at the states that the report is given. They don't show that a
-run ends, or that it never panics.
+These proofs begin at the parsed mine, and take the sensors' word for each sample, given or
+simulated, and for when a trip has ended. `Simulation.drive_on` notes the samples in a history that
+only proofs see (src/history.stet). The proofs stop at the states and the alarms that the report is
+given. They don't show that a run ends, or that it never panics.
 
 **Proved of each station:**
 - News of a turn adds one to that turn's count and to no other, unless it or a later turn of that
@@ -122,9 +153,13 @@ asked to discard or skip more readings than it took, and that a finished trip ha
   which outcome a copy gets.
 - That a withdrawn copy is reported as a wrong guess just when its trip didn't go there next. Both
   rows are compared with a slow model that reads the trips' routes.
+- When alarms are sent and repeated, which station is heard first, and their seconds, delays and order.
+- That adding or removing `alarms` changes nothing in the other sections.
+- That given readings hold from the right second, and change no other value.
 - The simulated world: the sensors, the links, that dead zones, gaps and outages silence the radio,
   that a power cut loses an unfinished save, and how handovers are timed.
 - The file reader and the report. Every printed figure is compared with a plain version's, on 100
   random mines. Picking a percentile is proved, but not that the right one is printed.
 
-test/large.sh runs 100 trucks for six hours, which takes about a second.
+test/large.sh runs 100 trucks for six hours, with no alarm rules and with ten. Each run takes a
+second or so.
