@@ -18,6 +18,8 @@ None.
    alarm, and a run doesn't end until all have arrived.
 9. For the same seed, adding or removing `alarms` changes nothing in the report's other sections.
 10. A value that a trip's `readings` don't give is just what it would have been without them.
+11. A session gives way only to a truck that has waited at least `wait_seconds` at that station.
+12. In a mine without `wait_seconds`, no session gives way, and the rules for waits change nothing.
 
 ## Other rules that a user would notice
 The owner has settled these six. README.md gives the limits that follow from them.
@@ -26,7 +28,7 @@ The owner has settled these six. README.md gives the limits that follow from the
 - Memory is counted in trip states, and unfinished saves take none.
 - Disks never fail, and every outage ends. So a state is saved at just one station before it's
   confirmed.
-- A truck that waits for a station that's down keeps its room.
+- A truck that waits for a station that's down keeps its room, until another has waited `wait_seconds`.
 - Stations learn only the turns that they get news of, and counts don't fade.
 - A copy is used once a session starts from it, and one that nobody withdraws is expired.
 
@@ -45,6 +47,11 @@ The rest are the program's own choices.
   trip has begun since. Nothing confirms that news, or a withdrawal.
 - When memory is full, an arriving truck pushes out the copy whose turn was seen the fewest times. If
   memory holds only sessions, the truck keeps its readings and waits.
+- A station times a wait by when uploads arrive, and knows that a truck has left only from messages.
+  So an upload that was under way when its truck left can still take a room.
+- Of sessions that were opened in the same instant, the one whose upload was heard first gives way
+  first. A truck that turns to its next trip, or gets a room back, has a newly opened session.
+- Waits take no room in a station's memory. `"wait_seconds": null` is the same as leaving it out.
 - A session ends after 10 seconds of silence, and a copy expires 10 minutes after its last refresh.
   Either may last up to a second longer. Copies that are left when the run ends count as expired.
 - The backhaul joins every pair of stations, and gaps don't affect it.
