@@ -94,7 +94,12 @@ pub fn parse(bytes: [u8]) -> Scenario {
     outages,
     radio: file.radio,
     backhaul: file.backhaul,
-    policy: Policy { save_every: file.save_every, copies: file.copies, rules: rules.values() },
+    policy: Policy {
+      save_every: file.save_every,
+      copies: file.copies,
+      rules: rules.values(),
+      wait_limit: file.wait_seconds.map(seconds => Duration.from_seconds(seconds)),
+    },
     save_time: Duration.from_ms(file.save_ms),
   }
 }

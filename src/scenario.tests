@@ -143,6 +143,21 @@ test "a mine may have up to 10 alarm rules" {
   expect refusal_of_rules(rules.join(", ")).contains("there may be at most 10 rules")
 }
 
+fn mine_with_wait(seconds: Str) -> Text {
+  mine.replace(`"gaps"`, "\"wait_seconds\": {seconds}, \"gaps\"")
+}
+
+test "wait_seconds may be from 1 to 3,600" {
+  expect parse(mine_with_wait("1")).policy.wait_limit == 1s
+  expect parse(mine_with_wait("3600")).policy.wait_limit == 1h
+  expect parse(mine_with_wait("null")).policy.wait_limit is none
+}
+
+test "a bad wait_seconds is named" {
+  seconds = each("0", "-1", "3601", "1.5", "99999999999999999999", `"15"`, "true", "[15]")
+  expect refusal(mine, mine_with_wait(seconds)).contains("wait_seconds")
+}
+
 test "a damaged file is read or refused, and never panics" (position: u16, byte: u8) {
   readings = `"readings": [{"from": 1, "celsius": 96}, {"from": 2, "kpa": 5, "tonnes": 7}], "start"`
   var bytes = mine_with_rules(three_rules).replace(`"start"`, readings).into_bytes()

@@ -15,6 +15,7 @@ pub type Speed = Int where 1 <= it <= 1000
 pub type Celsius = Int where -50 <= it <= 300
 pub type Kpa = Int where 0 <= it <= 2000
 pub type SpellSeconds = Int where 1 <= it <= 3600
+pub type WaitSeconds = Int where 1 <= it <= 3600
 
 // A trip's first reading is at second 1. There's no upper limit, since a trip may take years.
 pub type TripSecond = Int where it >= 0
@@ -35,6 +36,7 @@ pub data MineFile is Json {
   save_every: SaveEvery = 10,
   save_ms: Milliseconds = 50,
   alarms: AlarmEntries = [],
+  wait_seconds: WaitSeconds? = none,
 }
 
 pub data StationEntry { name: Name, memory: Capacity = 8 }

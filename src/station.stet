@@ -16,9 +16,10 @@ import ./turns { Exit, Turns }
 pub type SaveEvery = Int where 1 <= it <= 60
 
 pub data Policy {
-  save_every: SaveEvery = 10,  // Readings between saves.
-  copies: Size = 2,            // How many turns to prepare for.
-  rules: List<Rule> = [],      // When to raise an alarm.
+  save_every: SaveEvery = 10,    // Readings between saves.
+  copies: Size = 2,              // How many turns to prepare for.
+  rules: List<Rule> = [],        // When to raise an alarm.
+  wait_limit: Duration? = none,  // How long a truck waits for room before a session gives way.
 }
 
 pub type Action =
