@@ -57,7 +57,7 @@ test "the larger example keeps the rules, and has the same totals with or withou
   expect checked_run(mine).saved_trips() == with_copies
 }
 
-// Mines with given readings or alarms, each beside the report that the owner expects of it.
+// Mines with given readings, alarms or waits, each beside the report that the owner expects of it.
 const cases = embed "../test/cases/"
 
 fn case_file(name: Str) -> Text {
@@ -111,5 +111,41 @@ test "a rule with two limits exits with 1" with scenarios {
     why = "must have exactly one of celsius_at_least, kpa_at_most and tonnes_at_least"
     expect run_command("-", input: case_file("two_limits.json"))
       == CommandResult { exit_code: 1, stderr: "haul: alarms[0]: {why}\n" }
+  })
+}
+
+test "two trucks take turns at a station with one room" with scenarios {
+  with_tool(() => expect_case("taking_turns", "--handovers"))
+}
+
+test "a wait may end just as the other truck leaves" with scenarios {
+  with_tool(() => expect_case("wait_ends_as_room_frees", "--handovers"))
+}
+
+test "the earliest session gives way, and its truck's alarm is later" with scenarios {
+  with_tool(() => expect_case("earliest_gives_way", "--handovers --alarms"))
+}
+
+test "a session that's waiting for a station that's down gives way" with scenarios {
+  with_tool(() => expect_case("gives_way_in_outage", "--handovers --alarms"))
+}
+
+test "a power cut ends a wait" with scenarios {
+  with_tool(() => expect_case("wait_lost_with_power", "--handovers"))
+}
+
+test "a wait begins with a refusal, and runs on through a gap" with scenarios {
+  with_tool(() => expect_case("wait_through_gap", "--handovers"))
+}
+
+test "a wait at one station doesn't count at the next" with scenarios {
+  with_tool(() => expect_case("wait_at_each_station", "--handovers"))
+}
+
+test "a wait of no seconds exits with 1" with scenarios {
+  with_tool(() => {
+    mine = case_file("taking_turns.json").replace(`"wait_seconds": 15`, `"wait_seconds": 0`)
+    result = run_command("-", input: mine)
+    expect result.exit_code == 1 and result.stdout == "" and result.stderr.contains("wait_seconds")
   })
 }

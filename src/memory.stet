@@ -114,6 +114,13 @@ pub fn Memory.open_session(edit self, truck: TruckId, take session: Session) -> 
   true
 }
 
+// Ends the session that was opened earliest, if there's no other way for the truck to have one.
+pub fn Memory.give_way_to(edit self, truck: TruckId) {
+  if @sessions.has(truck) or @sessions.size < @capacity { return }
+  earliest = @sessions.keys().min_by(other => @sessions[other].number) else return
+  @sessions.swap_remove(earliest)
+}
+
 // Keeps a copy, or brings the truck's copy up to date. If there's no room, it takes the place of a
 // copy for a turn that's been seen less often, or else is refused.
 pub fn Memory.hold_copy(edit self, take preparation: Preparation, now: Duration) {

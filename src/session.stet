@@ -5,6 +5,7 @@ import ./messages { Source, Upload, Visit }
 import ./turns { Exit }
 
 pub type Session {
+  pub readonly number: Size,  // A station numbers its sessions in the order that it opens them.
   pub readonly visit: Visit,
   pub readonly source: Source,
   pub readonly state: TripState,
@@ -17,6 +18,7 @@ pub type Session {
 }
 
 pub fn Session.new(
+  number: Size,
   upload: Upload,
   take state: TripState,
   source: Source,
@@ -27,6 +29,7 @@ pub fn Session.new(
 
   discarded = upload.discarded()
   Session {
+    number,
     visit: upload.visit,
     source,
     state,

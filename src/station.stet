@@ -10,6 +10,7 @@ import ./messages { Note, Preparation, Source, Status, Turn, Upload, Visit }
 import ./outbox { Outbox }
 import ./session { Session }
 import ./turns { Exit, Turns }
+import ./waits { Waits }
 
 // One full upload has to be enough to start a save. Otherwise a backlog might never drain over a
 // radio so poor that each session expires first.
@@ -58,7 +59,9 @@ pub type Station {
   pub readonly disk: Disk,
   pub readonly turns: Turns = Turns.new(),
   pub readonly outbox: Outbox = Outbox.new(),
+  pub readonly waits: Waits,
   policy: Policy,
+  opened_count: Size = 0,  // How many sessions it has opened.
   newest_visits: Map<TruckId, Visit> = Map(),
   counted_turns: Map<TruckId, Visit> = Map(),  // Each truck's latest, since notes may be repeated.
   expired_at: Duration = 0s,
@@ -96,7 +99,8 @@ pub type Station {
   }
 
 pub fn Station.new(id: StationId, capacity: Size, policy: Policy) -> Station {
-  Station { id, memory: Memory.new(capacity), disk: Disk.new(id), policy }
+  waits = Waits.new(policy.wait_limit)
+  Station { id, memory: Memory.new(capacity), disk: Disk.new(id), waits, policy }
 }
 
 pub spec fn Station.is_true_to(self, history: History) -> Bool {
@@ -135,6 +139,7 @@ pub fn Station.lose_power(edit self, now: Duration) {
   @expire(now)
   @memory.lose_power()
   @outbox.lose_power(@disk)
+  @waits.lose_power()
   @newest_visits.clear()
 }
 
@@ -249,7 +254,12 @@ fn Station.open_session(edit self, upload: Upload, now: Duration) {
   // A trip that has ended only has to be drained, so it isn't worth preparing for.
   copies = if upload.final_count is none { @policy.copies } else { 0 }
   guesses = @turns.likeliest(upload.came_from, copies)
-  _ = @memory.open_session(upload.truck, Session.new(upload, state, source, guesses, now))
+  session = Session.new(@opened_count, upload, state, source, guesses, now)
+
+  if @waits.is_due(upload, now) { @memory.give_way_to(upload.truck) }
+  has_room = @memory.open_session(upload.truck, session)
+  if has_room { @opened_count += 1 }
+  @waits.note(upload, has_room, now)
 }
 
 // The state that's returned is behind the truck if the source says that it has to be fetched.

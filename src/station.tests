@@ -275,3 +275,92 @@ test "a power cut keeps a saved alarm, and an unsaved one is raised again" {
   expect station.outbox.waiting.has(alarm) == (saved_count == 5)
   expect station.hear_upload(upload, 2s).has(:raise(alarm)) == (saved_count == 4)
 }
+
+fn Station.hear_from(edit self, sender: Int, now: Duration, visit: Visit = 1) {
+  _ = @hear_upload(Upload { truck: TruckId(sender), visit, trip: ids.TripId(sender) }, now)
+}
+
+fn Station.served(self) -> List<Int> { @memory.sessions.keys().map(id => Int(id)).sorted() }
+
+// These trucks filled it at 0 s, in this order. A session gives way after a wait of 3 s.
+fn full_station(trucks: [Int]) -> Station {
+  var station = Station.new(here, trucks.size, Policy { wait_limit: 3s })
+  for sender in trucks { station.hear_from(sender, 0s) }
+  station
+}
+
+test "a truck takes a room once it has waited, and the one that gave way isn't told" {
+  var station = full_station([1])
+  expect station.hear_upload(hello(), 1s) == []
+  expect station.hear_upload(hello(), 3999ms) == []
+  expect station.hear_upload(hello(), 4s) == [reply(1, :local, 0)]
+  expect station.served() == [0]
+}
+
+test "a truck that gave way waits afresh, from when it's next turned away" {
+  var station = full_station([1])
+  for (sender, turned_away_at) in [(0, 1s), (1, 6s), (0, 11s)] {
+    station.hear_from(sender, turned_away_at)
+    station.hear_from(sender, turned_away_at + 2s)
+    expect station.served() == [1 - sender]
+
+    station.hear_from(sender, turned_away_at + 3s)
+    expect station.served() == [sender]
+  }
+}
+
+test "sessions give way in the order that they were opened, even in one instant" {
+  var station = full_station([3, 4, 1, 2])
+  station.hear_from(4, 0s, visit: 2)
+  station.hear_from(3, 1s)
+  for sender in 5..10 { station.hear_from(sender, 1s) }
+  for at, earliest in [3, 1, 2, 4, 5] {
+    others = station.served().filter(id => id != earliest)
+    station.hear_from(5 + at, 4s)
+    expect station.served() == others + [5 + at]
+  }
+}
+
+test "a truck that has waited takes a free room, or a copy's, before a session's" {
+  var station = full_station([1, 2])
+  station.hear_from(3, 0s)
+  _ = station.hear_note(:withdraw(TruckId(2), 2), 1s)
+  if each(true, false) { _ = station.hear_note(prepare(20), 1s) }
+  station.hear_from(3, each(2s, 3s))
+  expect station.served() == [1, 3] and station.memory.copies.is_empty()
+}
+
+test "a wait begins again with a new visit, or after a power cut" {
+  var station = full_station([1])
+  station.hear_from(0, 0s)
+  visit = each(1, 2)
+  if visit == 1 {
+    station.lose_power(1s)
+    station.hear_from(1, 2s)
+  }
+
+  for now in [3s, 5s] { expect station.hear_upload(hello(visit), now) == [] }
+  expect station.hear_upload(hello(visit), 6s) == [reply(visit, :local, 0)]
+}
+
+test "a late upload from a truck that's known to have left takes no room" {
+  var station = full_station([1])
+  station.hear_from(0, 0s)
+  _ = station.hear_note(:turned(truck, Turn { from: none, at: here, to: ahead, visit: 2 }), 1s)
+  station.hear_from(0, 3s)
+  expect station.served() == [1]
+}
+
+test "a session's save finishes after it gives way, and its truck goes on from there" {
+  var station = full_station([0])
+  station.hear_from(1, 0s)
+  _ = station.hear_upload(Upload { ..hello(), readings: readings(0, 10) }, 1s)
+  _ = station.hear_upload(Upload { ..hello(), readings: readings(10, 12) }, 2s)
+  station.hear_from(1, 3s)
+  expect station.finish_write(truck, state_with(10), 4s) == []
+
+  // As after a silence, the new session saves again what the truck has no receipt for.
+  station.hear_from(0, 4s)
+  status = Status { visit: 1, source: :local, counted: 10, receipt: receipt_for(10, at: here) }
+  expect station.hear_upload(hello(), 7s) == [:reply(truck, status), :write(truck, state_with(10))]
+}
