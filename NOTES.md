@@ -1,7 +1,15 @@
 # Notes
 
 ## Open questions about the spec
-None.
+- **Is this the right way out when turns are too short for a takeover?** A session that gives way
+  forgets what it fetched, so parked trucks can take each other's rooms forever, against rule 5. Two
+  trucks do, with one room, `wait_seconds` of 1 and a 600 ms backhaul. Longer waits do too, with more
+  trucks. Sessions still give way just as the ticket says, but a station that has *stalled* saves the
+  states that it fetches for ended trips that gave way, so their next turns start from its disk.
+  It stalls when one ended trip has had 200 turns with a fetch answered, while the station saved
+  nothing at all, and stays so until it loses power. A station can't tell "never" from "not yet", so
+  this also helps trucks that luck or a later trip would have freed in the end. A lower number would
+  shorten stalls, and change the reports of more mines that don't need it.
 
 ## Rules that must always hold
 1. Every reading counts once, toward the trip it was taken on, whatever stations handled it.

@@ -114,10 +114,11 @@ pub fn Memory.open_session(edit self, truck: TruckId, take session: Session) -> 
   true
 }
 
-// Ends the session that was opened earliest, if there's no other way for the truck to have one.
-pub fn Memory.give_way_to(edit self, truck: TruckId) {
-  if @sessions.has(truck) or @sessions.size < @capacity { return }
-  earliest = @sessions.keys().min_by(other => @sessions[other].number) else return
+// Takes out the session that was opened earliest, if there's no other way for the truck to have
+// one.
+pub fn Memory.give_way_to(edit self, truck: TruckId) -> Session? {
+  if @sessions.has(truck) or @sessions.size < @capacity { return none }
+  earliest = try @sessions.keys().min_by(other => @sessions[other].number)
   @sessions.swap_remove(earliest)
 }
 

@@ -440,3 +440,18 @@ test "a power cut at any second loses no alarm, even one that's due with the las
   plan.backhaul.loss_percent = 90
   expect checked_run(plan).control_room.heard.size == 1
 }
+
+// These trucks all park at the fork, which has room for one.
+fn crowded_mine(truck_count: Size, wait_seconds: Int) -> Scenario {
+  trips = List.filled_by(truck_count, at => trip("pit fork", truck: "T{at}"))
+  var plan = mine(trips, ", \"wait_seconds\": {wait_seconds}")
+  plan.stations[1].memory = 1
+  plan
+}
+
+test "parked trucks all finish, even if their turns are too short for a fetch" {
+  var plan = crowded_mine(truck_count: each(2, 3, 6), wait_seconds: each(1, 2, 5))
+  plan.radio.delay_ms = each(10, 500, 1000)
+  plan.backhaul.delay_ms = each(600, 1000, 3000)
+  _ = checked_run(plan)
+}

@@ -9,6 +9,7 @@ import ./memory { Memory }
 import ./messages { Note, Preparation, Source, Status, Turn, Upload, Visit }
 import ./outbox { Outbox }
 import ./session { Session }
+import ./stalls { Stalls }
 import ./turns { Exit, Turns }
 import ./waits { Waits }
 
@@ -60,6 +61,7 @@ pub type Station {
   pub readonly turns: Turns = Turns.new(),
   pub readonly outbox: Outbox = Outbox.new(),
   pub readonly waits: Waits,
+  stalls: Stalls = Stalls.new(),
   policy: Policy,
   opened_count: Size = 0,  // How many sessions it has opened.
   newest_visits: Map<TruckId, Visit> = Map(),
@@ -140,6 +142,7 @@ pub fn Station.lose_power(edit self, now: Duration) {
   @memory.lose_power()
   @outbox.lose_power(@disk)
   @waits.lose_power()
+  @stalls = Stalls.new()
   @newest_visits.clear()
 }
 
@@ -256,7 +259,10 @@ fn Station.open_session(edit self, upload: Upload, now: Duration) {
   guesses = @turns.likeliest(upload.came_from, copies)
   session = Session.new(@opened_count, upload, state, source, guesses, now)
 
-  if @waits.is_due(upload, now) { @memory.give_way_to(upload.truck) }
+  if @waits.is_due(upload, now) and @memory.give_way_to(upload.truck) is some(ended) {
+    @stalls.note_gave_way(ended)
+  }
+
   has_room = @memory.open_session(upload.truck, session)
   if has_room { @opened_count += 1 }
   @waits.note(upload, has_room, now)
@@ -308,10 +314,16 @@ pub fn Station.hear_note(edit self, note: Note, now: Duration) -> List<Action> {
       [:tell(reply_to, :fetched(truck, state))]
     }
     :fetched(truck, state) => {
-      edit session = @memory.session(truck) else return []
-      if not session.catch_up(state) { return [] }
+      writes: List<Action> = if @stalls.note_fetched(state.trip) {
+        [:write(truck, state)]
+      } else {
+        []
+      }
+
+      edit session = @memory.session(truck) else return writes
+      if not session.catch_up(state) { return writes }
       raised = raise_alarms(edit @outbox, state)
-      @serve(truck) + raised
+      @serve(truck) + raised + writes
     }
     :turned(truck, turn) => @see_off(truck, turn)
     :prepare(preparation) => {
@@ -359,6 +371,7 @@ pub fn Station.finish_write(
 
   @expire(now)
   @disk.save(state)
+  @stalls.note_save()
 
   // Its alarms were raised as it was counted. This keeps the rule whoever asked for the write.
   raised = raise_alarms(edit @outbox, state)

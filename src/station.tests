@@ -1,4 +1,6 @@
 import ./fixtures { other_trip, readings, receipt_for, state_with, trip }
+import ./ids { TripId }
+import ./stalls { max_wasted_turns }
 
 const truck = TruckId(0)
 const other_truck = TruckId(1)
@@ -277,7 +279,7 @@ test "a power cut keeps a saved alarm, and an unsaved one is raised again" {
 }
 
 fn Station.hear_from(edit self, sender: Int, now: Duration, visit: Visit = 1) {
-  _ = @hear_upload(Upload { truck: TruckId(sender), visit, trip: ids.TripId(sender) }, now)
+  _ = @hear_upload(Upload { truck: TruckId(sender), visit, trip: TripId(sender) }, now)
 }
 
 fn Station.served(self) -> List<Int> { @memory.sessions.keys().map(id => Int(id)).sorted() }
@@ -363,4 +365,52 @@ test "a session's save finishes after it gives way, and its truck goes on from t
   station.hear_from(0, 4s)
   status = Status { visit: 1, source: :local, counted: 10, receipt: receipt_for(10, at: here) }
   expect station.hear_upload(hello(), 7s) == [:reply(truck, status), :write(truck, state_with(10))]
+}
+
+// The truck waits, gets the room, and gives way. Its fetch is then answered this many times.
+fn Station.waste_turn(edit self, answers: Int = 1, final_count: Size? = 30) -> List<Action> {
+  start = @expired_at
+  for now in [start, start + 3s] { _ = @hear_upload(Upload { ..arrival(20), final_count }, now) }
+  expect @served() == [0]
+
+  for now in [start + 3s, start + 6s] { @hear_from(1, now) }
+  expect @served() == [1]
+
+  var actions = List<Action>()
+  for _ in 0..answers {
+    actions += @hear_note(:fetched(truck, state_with(20)), start + 6s)
+  }
+
+  actions
+}
+
+fn nearly_stalled_station() -> Station {
+  var station = full_station([1])
+  for _ in 1..max_wasted_turns { expect station.waste_turn(answers: 2) == [] }
+  station
+}
+
+test "a station that has stalled saves what it fetches, once a turn, until it loses power" {
+  var station = nearly_stalled_station()
+  expect station.waste_turn(answers: 2) == [:write(truck, state_with(20))]
+
+  _ = station.finish_write(other_truck, state_with(10, of: other_trip), station.expired_at)
+  expect station.waste_turn() == [:write(truck, state_with(20))]
+
+  station.lose_power(station.expired_at)
+  expect station.waste_turn() == []
+}
+
+test "a station hasn't stalled if it's saving another truck's readings" {
+  var station = nearly_stalled_station()
+  _ = station.finish_write(other_truck, state_with(10, of: other_trip), station.expired_at)
+  expect station.waste_turn() == []
+}
+
+test "turns don't count toward a stall while a trip is under way, or its fetches go unanswered" {
+  var station = full_station([1])
+  for _ in 0..max_wasted_turns { expect station.waste_turn(final_count: none) == [] }
+
+  for _ in 0..max_wasted_turns { _ = station.waste_turn(answers: 0) }
+  expect station.waste_turn() == []
 }
