@@ -115,3 +115,13 @@ fn random_readings(edit rng: Rng) -> List<ReadingEntry> {
 
   entries
 }
+
+// The same mine again, with trucks bunched up at small stations, and waits that are often shorter
+// than a takeover.
+pub fn random_mine_with_waits(seed: Int) -> Scenario {
+  var plan = random_mine_with_alarms(seed), rng = random.stream(seed, 2)
+  for edit trip in plan.trips { trip.start = Duration.from_seconds(rng.below(10)) }
+  for edit station in plan.stations { station.memory = pick(edit rng, [1, 1, 2]) }
+  plan.policy.wait_limit = pick(edit rng, [1s, 1s, 2s, 5s, 30s])
+  plan
+}

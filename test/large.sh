@@ -1,5 +1,6 @@
 #!/bin/sh
-# Runs the built program, $PROGRAM, on a large mine with and without alarms, and on a backlog of a million readings.
+# Runs the built program, $PROGRAM, on a large mine with and without alarms and waits, on a stalled
+# station, and on a backlog of a million readings.
 set -eu
 
 # Expects the report's line of totals to have this many readings and metres.
@@ -44,6 +45,30 @@ sed "s/\"gaps\"/\"alarms\": [$rules], \"gaps\"/" fleet.json | "$PROGRAM" - --ala
 head -n "$(wc -l < fleet.out)" alarms.out | cmp - fleet.out
 listed=$(awk '$3 ~ /^r[0-9]+$/ { lines++; if (!seen[$1, $3]++) alarms++ } END { print lines, alarms }' alarms.out)
 [ "$listed" = "36000 36000" ] || { echo "expected 36000 alarms, once each, but got $listed"; exit 1; }
+
+# The same mine with room for two states at each station, and the shortest and longest waits.
+for wait in 1 3600; do
+  sed "s/\"memory\": [0-9]*/\"memory\": 2/g; s/\"gaps\"/\"wait_seconds\": $wait, \"gaps\"/" fleet.json > waits.json
+  "$PROGRAM" waits.json > waits.out
+  expect_totals waits.out 1800000 18000000
+done
+
+# 100 trucks park at a station with four rooms, where no turn is long enough for a fetch.
+trips=$(awk 'BEGIN {
+  for (t = 0; t < 100; t++)
+    printf "%s{\"truck\": \"T%d\", \"route\": [\"a\", \"b\"], \"start\": %d}", (t ? ", " : ""), t, t
+}')
+"$PROGRAM" - > stalled.out <<JSON
+{
+  "stations": [{"name": "a", "memory": 100}, {"name": "b", "memory": 4}],
+  "roads": [{"from": "a", "to": "b", "metres": 600}],
+  "trips": [$trips],
+  "radio": {"delay_ms": 10, "jitter_ms": 0},
+  "backhaul": {"delay_ms": 2000, "jitter_ms": 0},
+  "wait_seconds": 15
+}
+JSON
+expect_totals stalled.out 7200 60000
 
 # The whole of a very slow trip is in one gap.
 "$PROGRAM" - > backlog.out <<'JSON'

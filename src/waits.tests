@@ -1,0 +1,54 @@
+// Random mines in which sessions give way.
+import ./audit { checked_run }
+import ./guess_model { plain_guesses }
+import ./guesses
+import ./random_mine { random_mine_with_waits }
+import ./report
+import ./scenario { Scenario }
+import ./simulation
+
+test "the rules hold in any mine whose sessions give way, and every trip finishes" (seed: u32) {
+  set_time_limit(120s)
+  _ = checked_run(random_mine_with_waits(seed), seed)
+}
+
+test "copies are judged by where their trips went, even if their sessions gave way" (seed: u32) {
+  set_time_limit(120s)
+  plan = random_mine_with_waits(seed)
+  judged = guesses.judge(simulation.run(plan, seed))
+  truth = plain_guesses(plan, seed)
+  expect judged.wrong == truth.wrong and judged.passed_unused == truth.passed
+}
+
+fn printed(plan: Scenario, seed: Int) -> Text {
+  run = simulation.run(plan, seed)
+  report.each_handover(run) + report.summary(run)
+}
+
+test "alarms change nothing in the other sections when sessions give way" (seed: u32) {
+  set_time_limit(120s)
+  var plan = random_mine_with_waits(seed)
+  watched = printed(plan, seed)
+  plan.alarm_names = []
+  plan.policy.rules = []
+  expect watched.cut_text("\nAlarms\n").0 == printed(plan, seed)
+}
+
+fn waits_change_report(take plan: Scenario, seed: Int) -> Bool {
+  with_waits = printed(plan, seed)
+  plan.policy.wait_limit = none
+  printed(plan, seed) != with_waits
+}
+
+test "wait_seconds changes nothing if every truck has room" (seed: u32) {
+  set_time_limit(120s)
+  var plan = random_mine_with_waits(seed)
+  for edit station in plan.stations { station.memory = plan.truck_names.size }
+  expect not waits_change_report(plan, seed)
+}
+
+test "sessions give way in plenty of the random mines" {
+  set_time_limit(120s)
+  seeds = List.filled_by(100, seed => seed)
+  expect seeds.count(seed => waits_change_report(random_mine_with_waits(seed), seed)) >= 50
+}
