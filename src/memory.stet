@@ -117,6 +117,13 @@ pub fn Memory.open_session(edit self, truck: TruckId, take session: Session) -> 
 // Takes out the session that was opened earliest, if there's no other way for the truck to have
 // one.
 pub fn Memory.give_way_to(edit self, truck: TruckId) -> Session? {
+  // No session goes while there's a free room or a copy, and never more than one.
+  claim @sessions.size == old @sessions.size - if result is none { 0 } else { 1 }
+  claim result is none or (old @is_full() and @copies.is_empty() and not (old @sessions).has(truck))
+  claim every owner, session in old @sessions {
+    @sessions.has(owner) or every _, other in old @sessions { session.number <= other.number }
+  }
+
   if @sessions.has(truck) or @sessions.size < @capacity { return none }
   earliest = try @sessions.keys().min_by(other => @sessions[other].number)
   @sessions.swap_remove(earliest)

@@ -122,6 +122,9 @@ pub type Simulation {
   claim @stations.size == @scenario.stations.size
   claim every at, station in @stations { station.memory.capacity == @scenario.stations[at].memory }
 
+  // And each makes a truck wait for as long as the scenario says.
+  claim every station in @stations { station.waits.limit == @scenario.policy.wait_limit }
+
   // Every receipt that a truck holds, or that's on its way to one, is for a state that's on a disk.
   claim every vehicle in @vehicles {
     every backlog in vehicle.truck.backlogs { is_honored(backlog.receipt, @stations) }

@@ -11,7 +11,7 @@ import ./outbox { Outbox }
 import ./session { Session }
 import ./stalls { Stalls }
 import ./turns { Exit, Turns }
-import ./waits { Waits }
+import ./waits { Wait, Waits }
 
 // One full upload has to be enough to start a save. Otherwise a backlog might never drain over a
 // radio so poor that each session expires first.
@@ -93,6 +93,12 @@ pub type Station {
 
   claim every method except [hear_answer] { identical(@outbox.answered, old @outbox.answered) }
 
+  // Only an upload can begin a wait, and nothing changes how long one has to be.
+  claim every method { @waits.limit == old @waits.limit }
+  claim every method except [hear_upload, open_session, lose_power] {
+    identical(@waits, old @waits)
+  }
+
   // It never makes up a reading. The methods that are given readings have claims of their own.
   claim every method except [hear_upload, feed_session, hear_note, finish_write] {
     every history: History {
@@ -138,6 +144,8 @@ pub fn Station.expire(edit self, now: Duration) {
 
 // Only the disk, the turns that were counted and the control room's answers survive.
 pub fn Station.lose_power(edit self, now: Duration) {
+  claim @waits.by_truck.is_empty()
+
   @expire(now)
   @memory.lose_power()
   @outbox.lose_power(@disk)
@@ -154,6 +162,14 @@ fn Station.note_visit(edit self, truck: TruckId, visit: Visit) -> Bool {
   newest == visit
 }
 
+// It turned this truck away during this same visit, at least the limit ago.
+pub spec fn Station.has_kept_waiting(self, upload: Upload, now: Duration) -> Bool {
+  @waits.limit is some(limit)
+    and @waits.by_truck.get(upload.truck) is some(wait)
+    and wait.visit == upload.visit
+    and now - wait.since >= limit
+}
+
 pub fn Station.hear_upload(edit self, upload: Upload, now: Duration) -> List<Action> {
   claim @confirms_only_saved(result)
   claim @sends_new_alarms(old self, result)
@@ -165,6 +181,22 @@ pub fn Station.hear_upload(edit self, upload: Upload, now: Duration) -> List<Act
 
   // Only `finish_write` saves, so hearing readings isn't enough to earn a receipt for them.
   claim identical(@disk, old @disk)
+
+  // A truck that's still being heard loses its room only to one that has waited.
+  claim every other, session in old @memory.sessions {
+    if other != upload.truck and now - session.heard_at < 10s {
+      @memory.sessions.has(other) or (old self).has_kept_waiting(upload, now)
+    }
+  }
+
+  // A wait is never backdated, and begins only when sessions keep its own truck out.
+  claim every waiter, wait in @waits.by_truck {
+    (old @waits.by_truck).get(waiter) == wait
+      or (waiter == upload.truck
+        and wait == Wait { visit: upload.visit, since: now }
+        and not @memory.sessions.has(waiter)
+        and @memory.sessions.size == @memory.capacity)
+  }
 
   @expire(now)
   truck = upload.truck
@@ -186,6 +218,10 @@ fn Station.feed_session(edit self, upload: Upload, now: Duration) -> List<Action
     if (old self).is_true_to(history) and upload.is_true_to(history) {
       @stays_true_to(history, result)
     }
+  }
+
+  claim every other, _ in old @memory.sessions {
+    other == upload.truck or @memory.sessions.has(other)
   }
 
   truck = upload.truck
@@ -250,6 +286,19 @@ fn Station.open_session(edit self, upload: Upload, now: Duration) {
     } else {
       session.guesses.is_empty()
     }
+  }
+
+  claim every other, _ in old @memory.sessions {
+    @memory.sessions.has(other) or (old self).has_kept_waiting(upload, now)
+  }
+
+  // A truck that has waited always gets a session, and getting one uses up its wait.
+  claim if (old self).has_kept_waiting(upload, now) and @memory.capacity > 0 {
+    @memory.sessions.has(upload.truck)
+  }
+
+  claim if @waits.limit is not none {
+    @waits.by_truck.has(upload.truck) != @memory.sessions.has(upload.truck)
   }
 
   (state, source) = @starting_state(upload)
