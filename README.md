@@ -43,6 +43,7 @@ brackets are defaults, and only the first three fields are required.
 | `copies` | How many turns a station prepares for (2). |
 | `save_every`, `save_ms` | Readings between saves (10, up to 60), and how long a save takes (50, up to a minute). |
 | `alarms` | Up to 10 rules, as below. |
+| `wait_seconds` | How long a truck waits at a full station before a session gives way to it, from 1 to 3,600. Without it, the truck waits until a room is free. |
 
 **Given readings** stage a failure, or replay one: `[{"from": 30, "celsius": 96}, {"from": 50, "kpa":
 580}]`. `from` is a second of the trip, whose first reading is at 1, and has to rise from entry to
@@ -54,6 +55,16 @@ trip ends. All other values are simulated as before, so a given temperature does
 its own, exactly one of `celsius_at_least`, `kpa_at_most` and `tonnes_at_least`, and `seconds` (1, up to
 3,600). Its alarm is due at the reading that completes that many in a row that meet it. A spell carries
 on across handovers but not into the next trip, and only a trip's first one gives an alarm.
+
+**Taking turns.** With `wait_seconds`, a truck's wait begins when a station first turns its upload away
+for lack of room, and runs on through a gap. It's forgotten when the truck gets a session, leaves or
+turns to uploading another trip, or the station loses power. Once it has waited that long, an upload
+that finds no room takes that of the session that was opened earliest. A copy still gives way first,
+with no wait. The session ends as a silent one does: nothing is sent, its saves finish and its copies
+stay. Its truck goes on uploading, so it waits in turn. Getting a room back isn't another handover.
+
+This has a price. More readings are resent, a truck that gave way has later alarms, and Handover delays
+doesn't show a wait that follows a takeover.
 
 ## The report
 - **Trips** are numbered in the file's order, and their totals are read from the stations' disks.
@@ -93,7 +104,13 @@ on across handovers but not into the next trip, and only a trip's first one give
   each truck, or more if it's in contact.
 - **A truck that waits for a station that's down keeps its room.** With no usable copy, it waits for
   the station that has its saved state, however long that takes. If the station that it's near is
-  full, other trucks wait too.
+  full, other trucks wait too, unless the mine has `wait_seconds`. Then it gives way like any other.
+- **Turns that are too short for a takeover get nothing done.** A session that gives way forgets what
+  it hasn't saved, including a state that it fetched, and turns get shorter as more trucks wait. So
+  that every trip still finishes, a station begins to save the states that it fetches for ended trips,
+  once one has wasted 200 turns there and nothing was saved meanwhile. Each of those waits is simulated,
+  so 100 trucks that are stuck at one room, with the longest wait and the slowest backhaul, take about
+  half a minute. If a truck first hears a takeover after such a save, it `needed no copy`.
 - **Stations learn only the turns that they get news of.** A turn is missed if its news is lost, if
   news of that truck's later turn at that station overtakes it, or if the truck turns again before any
   station has heard it. So gaps beyond a fork can hide its busiest turn.
@@ -139,6 +156,9 @@ given. They don't show that a run ends, or that it never panics.
 - Every copy that it accepts is still held, or is counted under exactly one outcome. The counts of
   wrong guesses and passed copies add up to the withdrawn ones. Which of the two a copy is, is only
   tested.
+- An upload takes the room of a truck that's still being heard only if its own truck was turned away
+  there at least `wait_seconds` before, on the same visit, with no session or power cut since. So it
+  never does without `wait_seconds`. No session gives way while there's a free room or a copy.
 
 **Checked as it runs,** with a panic if one fails: that a fetch finds a saved state, that a truck isn't
 asked to discard or skip more readings than it took, and that a finished trip has a receipt.
@@ -153,6 +173,8 @@ asked to discard or skip more readings than it took, and that a finished trip ha
   which outcome a copy gets.
 - That a withdrawn copy is reported as a wrong guess just when its trip didn't go there next. Both
   rows are compared with a slow model that reads the trips' routes.
+- That a wait runs on until its truck gets a room, on time, and that the earliest session gives way.
+- When a station has stalled, and that trips then finish.
 - When alarms are sent and repeated, which station is heard first, and their seconds, delays and order.
 - That adding or removing `alarms` changes nothing in the other sections.
 - That given readings hold from the right second, and change no other value.
@@ -161,5 +183,5 @@ asked to discard or skip more readings than it took, and that a finished trip ha
 - The file reader and the report. Every printed figure is compared with a plain version's, on 100
   random mines. Picking a percentile is proved, but not that the right one is printed.
 
-test/large.sh runs 100 trucks for six hours, with no alarm rules and with ten. Each run takes a
-second or so.
+test/large.sh runs 100 trucks for six hours, with no alarm rules, with ten, and with waits at stations
+that have two rooms. Each run takes a second or so.
