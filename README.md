@@ -18,8 +18,9 @@ a file that can't be read, and 3 if output was lost.
 - A **truck** (src/truck.stet) takes a load and tire reading each second, and uploads to the nearest
   station. It keeps each reading until it gets a receipt for a saved state that includes it.
 - A **station** (src/station.stet) adds readings to the trip's state, and saves that every few
-  readings. It counts which way trucks leave, for each way in. When it takes over, and with each
-  save, it sends a copy of the state along the turns that it has seen most.
+  readings. It counts which way trucks leave, for each way in. When it opens a *session* to serve a
+  truck, it picks the turns that it has seen most. It sends a copy of the state along those when it
+  takes over, and with each save. Each session or copy takes one *room* in a station's memory.
 - **At a handover,** the copy takes over and says how many readings it has, and the truck resends the
   rest. The other copies are withdrawn.
 - **After a wrong guess** there's no copy, so the station fetches the saved state from the station on
@@ -139,26 +140,31 @@ or reordered (src/simulation.stet):
 - No alarm is ever lost. At every moment, each that's due has reached the control room, or is on the
   disk of a station that's waiting for its answer, or its truck still has the due reading.
 
-These proofs begin at the parsed mine, and take the sensors' word for each sample, given or
-simulated, and for when a trip has ended. `Simulation.drive_on` notes the samples in a history that
-only proofs see (src/history.stet). The proofs stop at the states and the alarms that the report is
-given. They don't show that a run ends, or that it never panics.
+These proofs begin after the file is read, and stop before the report is made. They take the sensors'
+word for each reading, given or simulated, and for when a trip has ended (src/history.stet). They
+don't show that a run ends, or that it never panics.
 
-**Proved of each station:**
+**Proved of each station** (src/station.stet):
 - News of a turn adds one to that turn's count and to no other, unless it or a later turn of that
   truck's was already counted. Nothing else changes the counts, not even a power cut.
-- For a trip that's under way, it chooses as many different turns as its policy allows, and never
-  passes over one for another that was seen less often. Each round of copies goes along all of the
-  session's turns, with their counts.
-- A copy is pushed out only when memory is full, and then just one, for the least seen turn. Storing
-  a copy never pushes out a session, and memory refuses a copy only if it's full and holds none for a
-  rarer turn.
+- When it opens a session for a trip that's under way, it picks the turns that it has seen most from
+  that way in, as many as `copies` allows. Whenever that session sends copies, they go along just
+  those turns, even if another has since become busier.
+- If a truck has been heard in the last 10 seconds, another's upload can take its room only after
+  waiting `wait_seconds` there, and never in a mine without that field. A wait counts from when the
+  truck was turned away. It's forgotten if the truck gets a session, leaves or turns to another trip,
+  or the power is cut.
 - Every copy that it accepts is still held, or is counted under exactly one outcome. The counts of
-  wrong guesses and passed copies add up to the withdrawn ones. Which of the two a copy is, is only
-  tested.
-- An upload takes the room of a truck that's still being heard only if its own truck was turned away
-  there at least `wait_seconds` before, on the same visit, with no session or power cut since. So it
-  never does without `wait_seconds`. No session gives way while there's a free room or a copy.
+  wrong guesses and passed copies add up to the withdrawn ones.
+
+**Proved of how a station's memory makes room** (src/memory.stet):
+- A copy is pushed out only when memory is full, and then just one, for the least seen turn. That
+  goes by the count that the copy's sender had when it picked the turn.
+- A copy never pushes out a session. It's refused only if memory is full and holds none for a rarer
+  turn.
+- No session gives way while there's a free room or a copy.
+
+It's only tested that a station keeps to these three, and doesn't make room in some other way.
 
 **Checked as it runs,** with a panic if one fails: that a fetch finds a saved state, that a truck isn't
 asked to discard or skip more readings than it took, and that a finished trip has a receipt.
@@ -168,11 +174,13 @@ asked to discard or skip more readings than it took, and that a finished trip ha
 - That a station which takes over without a fetch doesn't need one later in that session.
 - That repeated messages don't make the traffic grow with time.
 - That stations learn the turns that were driven, unless a gap or a bad link hides one or the power
-  is out, and that they get the file's policy.
+  is out, and that they get the file's `copies`, `save_every` and `wait_seconds`.
 - When states are saved, sent ahead and expired, that copies which come too late are ignored, and
   which outcome a copy gets.
 - That a withdrawn copy is reported as a wrong guess just when its trip didn't go there next. Both
   rows are compared with a slow model that reads the trips' routes.
+- That a session gives way only to a truck that has waited. The proof above covers uploads, but not
+  finished saves or messages from other stations.
 - That a wait runs on until its truck gets a room, on time, and that the earliest session gives way.
 - When a station has stalled, and that trips then finish.
 - When alarms are sent and repeated, which station is heard first, and their seconds, delays and order.
