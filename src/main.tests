@@ -149,3 +149,19 @@ test "a wait of no seconds exits with 1" with scenarios {
     expect result.exit_code == 1 and result.stdout == "" and result.stderr.contains("wait_seconds")
   })
 }
+
+test "parked trucks' alarms don't wait for turns that are too short for a fetch" with scenarios {
+  with_tool(() => expect_case("parked_short_turns", "--handovers --alarms"))
+}
+
+test "driving trucks' alarms don't wait for turns that are too short for a fetch" with scenarios {
+  with_tool(() => expect_case("driving_short_turns", "--handovers --alarms"))
+}
+
+test "an answer is saved even if it comes several turns after its fetch" with scenarios {
+  with_tool(() => expect_case("answer_outlasts_turns", "--handovers --alarms"))
+}
+
+test "a power cut makes a station forget to save an answer" with scenarios {
+  with_tool(() => expect_case("owed_save_lost_with_power", "--handovers --alarms"))
+}
