@@ -4,8 +4,8 @@ import random { Rng }
 import ./alarms { Limit, Rule }
 import ./scenario { Scenario }
 import ./scenario_file {
-  DeadZone, GapEntry, Link, MineFile, Name, OutageEntry, ReadingEntry, RoadEntry, StationEntry,
-  TripEntry,
+  AlarmEntry, DeadZone, GapEntry, Link, MineFile, Name, OutageEntry, ReadingEntry, RoadEntry,
+  StationEntry, TripEntry,
 }
 
 const names: List<Text> = ["a", "b", "c", "d", "e"]
@@ -124,4 +124,35 @@ pub fn random_mine_with_waits(seed: Int) -> Scenario {
   for edit station in plan.stations { station.memory = pick(edit rng, [1, 1, 2]) }
   plan.policy.wait_limit = pick(edit rng, [1s, 1s, 2s, 5s, 30s])
   plan
+}
+
+// Trucks crowd into a small station, and each overheats once, on the way or as it parks. Nothing is
+// lost or cut off, so only the turns can hold up an alarm.
+pub fn random_queue(seed: Int) -> Scenario {
+  var rng = random.new(seed)
+  seconds = pick(edit rng, [20, 60, 500])
+  trips = List.filled_by(rng.between(2, 12), at => TripEntry {
+    truck: "T{at}",
+    route: ["a", "b"],
+    start: rng.below(15),
+    speed_kmh: 36,
+    readings: [ReadingEntry { from: rng.between(1, seconds), celsius: 200 }],
+  })
+
+  file = MineFile {
+    stations: [
+      StationEntry { name: "a", memory: pick(edit rng, [1, 12, 12]) },
+      StationEntry { name: "b", memory: rng.between(1, 3) },
+    ],
+    roads: [RoadEntry { from: "a", to: "b", metres: 10 * seconds }],
+    trips,
+    radio: Link { delay_ms: pick(edit rng, [0, 10, 500, 1000]), jitter_ms: 0 },
+    backhaul: Link { delay_ms: pick(edit rng, [0, 200, 600, 2000, 5000]), jitter_ms: 0 },
+    save_every: pick(edit rng, [1, 10, 60]),
+    save_ms: pick(edit rng, [0, 50, 3000]),
+    alarms: [AlarmEntry { name: "hot", celsius_at_least: 200 }],
+    wait_seconds: pick(edit rng, [1, 2, 5, 15]),
+  }
+
+  scenario.parse(json.encode(file)) catch e { panic("{e.message}") }
 }

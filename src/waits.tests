@@ -1,8 +1,9 @@
 // Random mines in which sessions give way.
+import ./alarm_log
 import ./audit { checked_run }
 import ./guess_model { plain_guesses }
 import ./guesses
-import ./random_mine { random_mine_with_waits }
+import ./random_mine { random_mine_with_waits, random_queue }
 import ./report
 import ./scenario { Scenario }
 import ./simulation
@@ -51,4 +52,21 @@ test "sessions give way in plenty of the random mines" {
   set_time_limit(120s)
   seeds = List.filled_by(100, seed => seed)
   expect seeds.count(seed => waits_change_report(random_mine_with_waits(seed), seed)) >= 50
+}
+
+// Long enough to be turned away, wait, get a room, fetch, save and hear back.
+fn longest_round(plan: Scenario) -> Duration {
+  wait = plan.policy.wait_limit else panic("these trucks take turns")
+  round_trips = Duration.from_ms(2 * (plan.radio.delay_ms + plan.backhaul.delay_ms))
+  wait + 2s + round_trips + plan.save_time
+}
+
+// A truck may need two turns to get its state onto the disk, one to learn where to resend from, and
+// one to resend. A fifth is for the readings that it took meanwhile.
+test "an alarm waits five rounds at most, however short the turns are" (seed: u32) {
+  set_time_limit(120s)
+  plan = random_queue(seed)
+  logged = alarm_log.entries(checked_run(plan, seed))
+  expect logged.size == plan.trips.size
+  for one in logged { expect one.delay <= longest_round(plan) * 5 }
 }
