@@ -1,15 +1,7 @@
 # Notes
 
 ## Open questions about the spec
-- **Is this the right way out when turns are too short for a takeover?** A session that gives way
-  forgets what it fetched, so parked trucks can take each other's rooms forever, against rule 5. Two
-  trucks do, with one room, `wait_seconds` of 1 and a 600 ms backhaul. Longer waits do too, with more
-  trucks. Sessions still give way just as the ticket says, but a station that has *stalled* saves the
-  states that it fetches for ended trips that gave way, so their next turns start from its disk.
-  It stalls when one ended trip has had 200 turns with a fetch answered, while the station saved
-  nothing at all, and stays so until it loses power. A station can't tell "never" from "not yet", so
-  this also helps trucks that luck or a later trip would have freed in the end. A lower number would
-  shorten stalls, and change the reports of more mines that don't need it.
+None.
 
 ## Rules that must always hold
 1. Every reading counts once, toward the trip it was taken on, whatever stations handled it.
@@ -17,7 +9,8 @@
 3. A station never holds more sessions and copies than its memory has room for.
 4. Copies go to the turns that were observed most often, and a copy never pushes out a truck that's
    being served.
-5. Once the gaps and outages end, every trip finishes, however wrong the guesses were.
+5. Once the gaps and outages end, every trip finishes, however wrong the guesses were and however
+   short the turns are.
 6. Every preparation is counted in exactly one row, as used or under wasted.
 7. A copy that was sent to the station where its trip really went next is never reported as a wrong
    guess, whatever the gaps, outages and losses.
@@ -28,6 +21,10 @@
 10. A value that a trip's `readings` don't give is just what it would have been without them.
 11. A session gives way only to a truck that has waited at least `wait_seconds` at that station.
 12. In a mine without `wait_seconds`, no session gives way, and the rules for waits change nothing.
+    Nor do they in any other run in which no session gives way.
+13. `wait_seconds` changes neither a trip's totals nor which alarms the control room lists.
+14. Each time a session gives way, its station saves the state in the next answer to a fetch that it
+    gets for that trip, unless it loses power first.
 
 ## Other rules that a user would notice
 The owner has settled these six. README.md gives the limits that follow from them.
@@ -59,7 +56,11 @@ The rest are the program's own choices.
   So an upload that was under way when its truck left can still take a room.
 - Of sessions that were opened in the same instant, the one whose upload was heard first gives way
   first. A truck that turns to its next trip, or gets a room back, has a newly opened session.
-- Waits take no room in a station's memory. `"wait_seconds": null` is the same as leaving it out.
+- Waits take no room in a station's memory, and nor does remembering to save an answer.
+  `"wait_seconds": null` is the same as leaving it out.
+- If a trip's sessions give way several times before an answer comes, that answer is saved just once.
+- A session that's already waiting for a fetch goes on waiting when a fetched state's save finishes.
+- A station that saves a fetched state with no session for it sends its alarms when the save finishes.
 - A session ends after 10 seconds of silence, and a copy expires 10 minutes after its last refresh.
   Either may last up to a second longer. Copies that are left when the run ends count as expired.
 - The backhaul joins every pair of stations, and gaps don't affect it.

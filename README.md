@@ -64,6 +64,11 @@ that finds no room takes that of the session that was opened earliest. A copy st
 with no wait. The session ends as a silent one does: nothing is sent, its saves finish and its copies
 stay. Its truck goes on uploading, so it waits in turn. Getting a room back isn't another handover.
 
+Each time a session gives way, its station saves the state in the next answer to a fetch that it gets
+for that trip, unless a power cut makes it forget to. It does so whether or not the trip has ended, or
+the truck has a session then or needs that answer. Like any save, it takes `save_ms`, a truck that's
+being served is told when it finishes, and later sessions can start from it.
+
 This has a price. More readings are resent, a truck that gave way has later alarms, and Handover delays
 doesn't show a wait that follows a takeover.
 
@@ -106,12 +111,16 @@ doesn't show a wait that follows a takeover.
 - **A truck that waits for a station that's down keeps its room.** With no usable copy, it waits for
   the station that has its saved state, however long that takes. If the station that it's near is
   full, other trucks wait too, unless the mine has `wait_seconds`. Then it gives way like any other.
-- **Turns that are too short for a takeover get nothing done.** A session that gives way forgets what
-  it hasn't saved, including a state that it fetched, and turns get shorter as more trucks wait. So
-  that every trip still finishes, a station begins to save the states that it fetches for ended trips,
-  once one has wasted 200 turns there and nothing was saved meanwhile. Each of those waits is simulated,
-  so 100 trucks that are stuck at one room, with the longest wait and the slowest backhaul, take about
-  half a minute. If a truck first hears a takeover after such a save, it `needed no copy`.
+- **Short turns still hold up alarms, by a few rounds.** A round is `wait_seconds`, a fetch, a save, a
+  round trip by radio and two seconds. A session that gives way forgets what it hasn't saved, and turns
+  get shorter as more trucks wait. So a truck may need two turns to get its state onto the station's
+  disk, one to learn where to resend from, and one to resend. With 30 trucks at one room, a wait of 15
+  and a 600 ms backhaul, the worst alarm takes 26 s.
+- **A short turn may carry just 64 readings,** and they count toward the next turn only once they're
+  saved. So if a round takes a minute or so, a truck that's driving can fall further and further behind,
+  and its alarms with it. With 30 trucks at one room for 100 minutes and a 600 ms radio, a wait of 120
+  can hold one up for 10 minutes, and a wait of 15 with minute-long saves for 26. The report doesn't
+  show how many turns were taken.
 - **Stations learn only the turns that they get news of.** A turn is missed if its news is lost, if
   news of that truck's later turn at that station overtakes it, or if the truck turns again before any
   station has heard it. So gaps beyond a fork can hide its busiest turn.
@@ -182,7 +191,10 @@ asked to discard or skip more readings than it took, and that a finished trip ha
 - That a session gives way only to a truck that has waited. The proof above covers uploads, but not
   finished saves or messages from other stations.
 - That a wait runs on until its truck gets a room, on time, and that the earliest session gives way.
-- When a station has stalled, and that trips then finish.
+- That a fetched state is saved after a session gives way, and that trips finish however short the
+  turns are.
+- That an alarm waits five rounds at most, in queues of up to 12 trucks with waits of up to 15 s, saves
+  of up to 3 s, and nothing lost or cut off.
 - When alarms are sent and repeated, which station is heard first, and their seconds, delays and order.
 - That adding or removing `alarms` changes nothing in the other sections.
 - That given readings hold from the right second, and change no other value.

@@ -4,12 +4,11 @@ import ./alarms { Alarm, Rule }
 import ./analysis { TripState, alarms_are_right }
 import ./disk { Disk, Receipt }
 import ./history { History }
-import ./ids { StationId, TruckId }
+import ./ids { StationId, TripId, TruckId }
 import ./memory { Memory }
 import ./messages { Note, Preparation, Source, Status, Turn, Upload, Visit }
 import ./outbox { Outbox }
 import ./session { Session }
-import ./stalls { Stalls }
 import ./turns { Exit, Turns }
 import ./waits { Wait, Waits }
 
@@ -61,12 +60,16 @@ pub type Station {
   pub readonly turns: Turns = Turns.new(),
   pub readonly outbox: Outbox = Outbox.new(),
   pub readonly waits: Waits,
-  stalls: Stalls = Stalls.new(),
   policy: Policy,
   opened_count: Size = 0,  // How many sessions it has opened.
   newest_visits: Map<TruckId, Visit> = Map(),
   counted_turns: Map<TruckId, Visit> = Map(),  // Each truck's latest, since notes may be repeated.
   expired_at: Duration = 0s,
+
+  // The trips whose next fetched state is to be saved. A session that gives way forgets what it
+  // fetched, and the next turn may be too short to fetch it again. One that starts from the disk
+  // makes progress with a single upload.
+  owed_saves: Set<TripId> = Set(),
 }
   // Nothing that happens to a station, even a power cut, takes back what a receipt has promised.
   claim every method {
@@ -150,7 +153,7 @@ pub fn Station.lose_power(edit self, now: Duration) {
   @memory.lose_power()
   @outbox.lose_power(@disk)
   @waits.lose_power()
-  @stalls = Stalls.new()
+  @owed_saves.clear()
   @newest_visits.clear()
 }
 
@@ -309,7 +312,7 @@ fn Station.open_session(edit self, upload: Upload, now: Duration) {
   session = Session.new(@opened_count, upload, state, source, guesses, now)
 
   if @waits.is_due(upload, now) and @memory.give_way_to(upload.truck) is some(ended) {
-    @stalls.note_gave_way(ended)
+    @owed_saves.add(ended.state.trip)
   }
 
   has_room = @memory.open_session(upload.truck, session)
@@ -363,10 +366,10 @@ pub fn Station.hear_note(edit self, note: Note, now: Duration) -> List<Action> {
       [:tell(reply_to, :fetched(truck, state))]
     }
     :fetched(truck, state) => {
-      writes: List<Action> = if @stalls.note_fetched(state.trip) {
-        [:write(truck, state)]
-      } else {
-        []
+      var writes = List<Action>()
+      if @owed_saves.has(state.trip) {
+        @owed_saves.swap_remove(state.trip)
+        writes.push(:write(truck, state))
       }
 
       edit session = @memory.session(truck) else return writes
@@ -420,9 +423,8 @@ pub fn Station.finish_write(
 
   @expire(now)
   @disk.save(state)
-  @stalls.note_save()
 
-  // Its alarms were raised as it was counted. This keeps the rule whoever asked for the write.
+  // A fetched state may be saved with no session to have raised its alarms.
   raised = raise_alarms(edit @outbox, state)
   session = @memory.session(truck) else return raised
   if session.state.trip != state.trip or session.is_behind() { return raised }

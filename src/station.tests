@@ -1,6 +1,5 @@
 import ./fixtures { other_trip, readings, receipt_for, state_with, trip }
 import ./ids { TripId }
-import ./stalls { max_wasted_turns }
 
 const truck = TruckId(0)
 const other_truck = TruckId(1)
@@ -367,50 +366,65 @@ test "a session's save finishes after it gives way, and its truck goes on from t
   expect station.hear_upload(hello(), 7s) == [:reply(truck, status), :write(truck, state_with(10))]
 }
 
-// The truck waits, gets the room, and gives way. Its fetch is then answered this many times.
-fn Station.waste_turn(edit self, answers: Int = 1, final_count: Size? = 30) -> List<Action> {
-  start = @expired_at
-  for now in [start, start + 3s] { _ = @hear_upload(Upload { ..arrival(20), final_count }, now) }
+// The upload's truck waits 3 s for the only room, and 3 s later gives it back to truck 1.
+fn Station.give_turn(edit self, upload: Upload, from: Duration) {
+  for now in [from, from + 3s] { _ = @hear_upload(upload, now) }
   expect @served() == [0]
 
-  for now in [start + 3s, start + 6s] { @hear_from(1, now) }
+  for now in [from + 3s, from + 6s] { @hear_from(1, now) }
   expect @served() == [1]
+}
 
-  var actions = List<Action>()
-  for _ in 0..answers {
-    actions += @hear_note(:fetched(truck, state_with(20)), start + 6s)
+fn answer(count: Size) -> Note { :fetched(truck, state_with(count)) }
+
+fn write(count: Size) -> Action { :write(truck, state_with(count)) }
+
+test "each time a session gives way, just the next answer for its trip is saved" {
+  var station = full_station([1])
+  upload = each(arrival(20), Upload { ..arrival(20), final_count: 30 }, hello())
+  for from in [0s, 6s] {
+    station.give_turn(upload, from)
+    expect station.hear_note(:fetched(truck, state_with(20, of: TripId(7))), from + 6s) == []
+    expect station.hear_note(answer(20), from + 6s) == [write(20)]
+    expect station.hear_note(answer(20), from + 6s) == []
   }
-
-  actions
 }
 
-fn nearly_stalled_station() -> Station {
+test "two turns that end before an answer comes are owed one save" {
   var station = full_station([1])
-  for _ in 1..max_wasted_turns { expect station.waste_turn(answers: 2) == [] }
-  station
+  for from in [0s, 6s] { station.give_turn(arrival(20), from) }
+  expect station.hear_note(answer(20), 12s) == [write(20)]
+  expect station.hear_note(answer(20), 12s) == []
 }
 
-test "a station that has stalled saves what it fetches, once a turn, until it loses power" {
-  var station = nearly_stalled_station()
-  expect station.waste_turn(answers: 2) == [:write(truck, state_with(20))]
-
-  _ = station.finish_write(other_truck, state_with(10, of: other_trip), station.expired_at)
-  expect station.waste_turn() == [:write(truck, state_with(20))]
-
-  station.lose_power(station.expired_at)
-  expect station.waste_turn() == []
-}
-
-test "a station hasn't stalled if it's saving another truck's readings" {
-  var station = nearly_stalled_station()
-  _ = station.finish_write(other_truck, state_with(10, of: other_trip), station.expired_at)
-  expect station.waste_turn() == []
-}
-
-test "turns don't count toward a stall while a trip is under way, or its fetches go unanswered" {
+test "an answer isn't saved after a power cut, or for a session that only fell silent" {
   var station = full_station([1])
-  for _ in 0..max_wasted_turns { expect station.waste_turn(final_count: none) == [] }
+  station.give_turn(arrival(20), 0s)
+  station.lose_power(6s)
+  expect station.hear_note(answer(20), 7s) == []
 
-  for _ in 0..max_wasted_turns { _ = station.waste_turn(answers: 0) }
-  expect station.waste_turn() == []
+  _ = station.hear_upload(arrival(20), 8s)
+  station.hear_from(1, 18s)
+  expect station.served() == [1] and station.hear_note(answer(20), 18s) == []
+}
+
+test "an answer is saved during a later session, needed or not, and its truck is told" {
+  var station = full_station([1])
+  station.give_turn(arrival(20), 0s)
+  for now in [6s, 9s] { _ = station.hear_upload(arrival(20), now) }
+  var served = copy station
+  expect served.hear_note(answer(20), 9s) == [reply(2, :fetched, 20), write(20)]
+  expect station.hear_note(answer(10), 9s) == [write(10)]
+
+  status = Status { visit: 2, source: :fetched, counted: 20, receipt: receipt_for(20, at: here) }
+  expect served.finish_write(truck, state_with(20), 10s) == [:reply(truck, status)]
+}
+
+test "an answer that's saved with no session raises its alarms once it's on the disk" {
+  var station = Station.new(here, 1, Policy { rules, wait_limit: 3s })
+  station.hear_from(1, 0s)
+  station.give_turn(arrival(20), 0s)
+  expect station.hear_note(:fetched(truck, watched_state(20)), 6s)
+    == [:write(truck, watched_state(20))]
+  expect station.finish_write(truck, watched_state(20), 7s) == [:raise(alarm)]
 }
