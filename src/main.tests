@@ -165,3 +165,11 @@ test "an answer is saved even if it comes several turns after its fetch" with sc
 test "a power cut makes a station forget to save an answer" with scenarios {
   with_tool(() => expect_case("owed_save_lost_with_power", "--handovers --alarms"))
 }
+
+test "a takeover from a saved answer is reported as fetched" with scenarios {
+  with_tool(() => expect_case("takeover_from_saved_answer", "--handovers --alarms"))
+}
+
+test "thirty trucks at one room all fetch, and their alarms take under 26 s" with scenarios {
+  with_tool(() => expect_case("thirty_at_one_room", ""))
+}
