@@ -2,9 +2,10 @@ import ./alarms { Rule }
 import ./audit { checked_run }
 import ./guesses
 import ./memory { Outcome }
-import ./random_mine { random_mine }
+import ./random_mine { random_mine, random_mine_with_waits, random_queue }
 import ./scenario
 import ./scenario_file { DeadZone, Link }
+import ./session { Session }
 import ./turns { Exit }
 
 // A pit and a fork that leads to a crusher and a dump. At 36 km/h each road takes a minute, so a
@@ -454,4 +455,54 @@ test "parked trucks all finish, even if their turns are too short for a fetch" {
   plan.radio.delay_ms = each(10, 500, 1000)
   plan.backhaul.delay_ms = each(600, 1000, 3000)
   _ = checked_run(plan)
+}
+
+// The sessions whose trucks have yet to hear a takeover, by the index of their handover.
+fn Simulation.unheard_sessions(self) -> Map<Size, Session> {
+  var sessions = Map<Size, Session>()
+  for vehicle in @vehicles {
+    truck = vehicle.truck
+    at = vehicle.open_handover else continue
+    session = @stations[Int(truck.station)].memory.session(truck.id) else continue
+    if session.visit == truck.visit { sessions[at] = session }
+  }
+
+  sessions
+}
+
+// The session's truck was still being heard, and yet its station is now full without it.
+fn Simulation.has_taken_room_of(self, session: Session, station: StationId) -> Bool {
+  memory = @stations[Int(station)].memory
+  truck = @scenario.trip(session.state.trip).truck
+  @agenda.now - session.heard_at < 10s
+    and memory.sessions.size == memory.capacity
+    and not memory.sessions.has(truck)
+}
+
+test "a handover's row says whether it waited for a fetch, even if sessions gave way" (seed: u32) {
+  set_time_limit(120s)
+  plan = if seed % 2 == 0 { random_queue(seed) } else { random_mine_with_waits(seed) }
+  var simulation = Simulation.new(plan, seed), sessions = Map<Size, Session>()
+
+  // The number of each handover's latest session that had to fetch, and those where one gave way.
+  var fetchers = Map<Size, Size>(), cut_short = Set<Size>()
+  while simulation.step() {
+    for at, session in sessions {
+      station = simulation.handovers[at].to
+      if fetchers.get(at) == session.number and simulation.has_taken_room_of(session, station) {
+        cut_short.add(at)
+      }
+    }
+
+    sessions = simulation.unheard_sessions()
+    for at, session in sessions {
+      if session.is_behind() { fetchers[at] = session.number }
+    }
+  }
+
+  for at, handover in simulation.handovers {
+    takeover = handover.takeover else continue
+    if takeover.source is :fetched | :stale { expect fetchers.has(at) }
+    if cut_short.has(at) { expect takeover.source != :local }
+  }
 }
