@@ -1,7 +1,10 @@
 # Notes
 
 ## Open questions about the spec
-None.
+- **Should a fetch that ends in silence or a power cut count as fetched too?** A takeover from the disk
+  is `fetched, no copy` only if a session that had to fetch *gave way*, as the owner asked. If that
+  session ended another way, and a save then put enough on the disk, the handover `needed no copy`,
+  though it waited for a fetch. Counting those could change runs in which no session gives way.
 
 ## Rules that must always hold
 1. Every reading counts once, toward the trip it was taken on, whatever stations handled it.
@@ -59,6 +62,8 @@ The rest are the program's own choices.
 - Waits take no room in a station's memory, and nor does remembering to save an answer.
   `"wait_seconds": null` is the same as leaving it out.
 - If a trip's sessions give way several times before an answer comes, that answer is saved just once.
+- A takeover from the disk, after a fetch that gave way, is `fetched, no copy` even if the first
+  session found a stale copy, or the power was cut in between.
 - A session that's already waiting for a fetch goes on waiting when a fetched state's save finishes.
 - A station that saves a fetched state with no session for it sends its alarms when the save finishes.
 - A session ends after 10 seconds of silence, and a copy expires 10 minutes after its last refresh.

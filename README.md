@@ -77,7 +77,8 @@ doesn't show a wait that follows a takeover.
   `hot s` is the longest spell with tires at 85 °C or more.
 - A **handover's delay** runs from when a truck comes near a station until it hears that station take
   over, so it includes any gap or wait for memory. It's `missed` if that never happens. It `needed no
-  copy` if the station's own disk had enough, or the truck had discarded nothing.
+  copy` if the station's own disk had enough, or the truck had discarded nothing. But a takeover from
+  the disk is `fetched, no copy` if an earlier session of that handover had to fetch, and gave way.
 - A **preparation** is a copy that a station took into memory, however often it was then refreshed.
   `refused` counts the messages that offered a copy when there was no room.
 - A copy is withdrawn when its station learns that the trip has gone on, or ended, without it. It's
@@ -193,6 +194,7 @@ asked to discard or skip more readings than it took, and that a finished trip ha
 - That a wait runs on until its truck gets a room, on time, and that the earliest session gives way.
 - That a fetched state is saved after a session gives way, and that trips finish however short the
   turns are.
+- That a handover whose fetch gave way isn't reported as `needed no copy`.
 - That an alarm waits five rounds at most, in queues of up to 12 trucks with waits of up to 15 s, saves
   of up to 3 s, and nothing lost or cut off.
 - When alarms are sent and repeated, which station is heard first, and their seconds, delays and order.

@@ -70,6 +70,10 @@ pub type Station {
   // fetched, and the next turn may be too short to fetch it again. One that starts from the disk
   // makes progress with a single upload.
   owed_saves: Set<TripId> = Set(),
+
+  // The visits in which a session that had to fetch gave way. They only choose a handover's row in
+  // the report, so a power cut leaves them.
+  interrupted_fetches: Set<(TripId, Visit)> = Set(),
 }
   // Nothing that happens to a station, even a power cut, takes back what a receipt has promised.
   claim every method {
@@ -313,6 +317,9 @@ fn Station.open_session(edit self, upload: Upload, now: Duration) {
 
   if @waits.is_due(upload, now) and @memory.give_way_to(upload.truck) is some(ended) {
     @owed_saves.add(ended.state.trip)
+    if ended.source is :fetched | :stale {
+      @interrupted_fetches.add((ended.state.trip, ended.visit))
+    }
   }
 
   has_room = @memory.open_session(upload.truck, session)
@@ -320,12 +327,15 @@ fn Station.open_session(edit self, upload: Upload, now: Duration) {
   @waits.note(upload, has_room, now)
 }
 
-// The state that's returned is behind the truck if the source says that it has to be fetched.
+// The state that's returned is behind the truck if it still has to be fetched.
 fn Station.starting_state(edit self, upload: Upload) -> (TripState, Source) {
   own = @disk.states.get(upload.trip) else TripState.new(upload.trip, @policy.rules)
   match @memory.take_copy(upload) {
     :usable(state) => (state, :prepared)
-    :stale | :nothing if own.count >= upload.discarded() => (own, :local)
+    :stale | :nothing if own.count >= upload.discarded() => {
+      has_fetched = @interrupted_fetches.has((upload.trip, upload.visit))
+      (own, if has_fetched { :fetched } else { :local })
+    }
     :stale => (own, :stale)
     :nothing => (own, :fetched)
   }

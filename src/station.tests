@@ -428,3 +428,33 @@ test "an answer that's saved with no session raises its alarms once it's on the 
     == [:write(truck, watched_state(20))]
   expect station.finish_write(truck, watched_state(20), 7s) == [:raise(alarm)]
 }
+
+// The truck waits for the room again, and this is the source in the reply that it gets.
+fn Station.source_of_next_turn(edit self, upload: Upload) -> Source? {
+  @hear_from(1, 7s)
+  _ = @hear_upload(upload, 7s)
+  [:reply(_, status), ..] = @hear_upload(upload, 10s) else return none
+  status.source
+}
+
+test "a takeover from the disk is fetched if a fetch gave way in that visit, power cut or not" {
+  var station = Station.new(here, 1, Policy { wait_limit: 3s })
+  if each(true, false) { _ = station.hear_note(prepare(10), 0s) }
+  _ = station.hear_upload(arrival(20), 0s)
+  for now in [0s, 3s] { station.hear_from(1, now) }
+  _ = station.finish_write(truck, state_with(20), 4s)
+  if each(true, false) { station.lose_power(5s) }
+
+  var later = copy station
+  expect station.source_of_next_turn(arrival(20)) == :fetched
+  expect later.source_of_next_turn(Upload { ..arrival(20), visit: 4 }) == :local
+}
+
+test "a takeover from the disk needed no copy if the session that gave way didn't fetch" {
+  var station = Station.new(here, 1, Policy { wait_limit: 3s })
+  _ = station.finish_write(truck, state_with(20), 0s)
+  if each(true, false) { _ = station.hear_note(prepare(20), 0s) }
+  _ = station.hear_upload(arrival(20), 0s)
+  for now in [0s, 3s] { station.hear_from(1, now) }
+  expect station.source_of_next_turn(arrival(20)) == :local
+}
