@@ -164,6 +164,8 @@ don't show that a run ends, or that it never panics.
   waiting `wait_seconds` there, and never in a mine without that field. A wait counts from when the
   truck was turned away. It's forgotten if the truck gets a session, leaves or turns to another trip,
   or the power is cut.
+- When such a truck does lose its room to an upload, the station begins to save the state in the next
+  answer to a fetch for that trip, unless the power is cut first.
 - Every copy that it accepts is still held, or is counted under exactly one outcome. The counts of
   wrong guesses and passed copies add up to the withdrawn ones.
 
@@ -192,8 +194,8 @@ asked to discard or skip more readings than it took, and that a finished trip ha
 - That a session gives way only to a truck that has waited. The proof above covers uploads, but not
   finished saves or messages from other stations.
 - That a wait runs on until its truck gets a room, on time, and that the earliest session gives way.
-- That a fetched state is saved after a session gives way, and that trips finish however short the
-  turns are.
+- That no other answer to a fetch is saved, that later sessions start from one that is, and that trips
+  finish however short the turns are.
 - That a handover whose fetch gave way isn't reported as `needed no copy`.
 - That an alarm waits five rounds at most, in queues of up to 12 trucks with waits of up to 15 s, saves
   of up to 3 s, and nothing lost or cut off.

@@ -121,6 +121,10 @@ pub fn Memory.give_way_to(edit self, truck: TruckId) -> Session? {
   claim @sessions.size == old @sessions.size - if result is none { 0 } else { 1 }
   claim result is none or (old @is_full() and @copies.is_empty() and not (old @sessions).has(truck))
   claim every owner, session in old @sessions {
+    @sessions.has(owner) or identical(result, some(session))
+  }
+
+  claim every owner, session in old @sessions {
     @sessions.has(owner) or every _, other in old @sessions { session.number <= other.number }
   }
 

@@ -106,6 +106,11 @@ pub type Station {
     identical(@waits, old @waits)
   }
 
+  // It forgets a save that it owes only when an answer comes, or the power is cut.
+  claim every method except [hear_note, lose_power] {
+    every trip in old @owed_saves { @owed_saves.has(trip) }
+  }
+
   // It never makes up a reading. The methods that are given readings have claims of their own.
   claim every method except [hear_upload, feed_session, hear_note, finish_write] {
     every history: History {
@@ -151,7 +156,7 @@ pub fn Station.expire(edit self, now: Duration) {
 
 // Only the disk, the turns that were counted and the control room's answers survive.
 pub fn Station.lose_power(edit self, now: Duration) {
-  claim @waits.by_truck.is_empty()
+  claim @waits.by_truck.is_empty() and @owed_saves.is_empty()
 
   @expire(now)
   @memory.lose_power()
@@ -189,10 +194,12 @@ pub fn Station.hear_upload(edit self, upload: Upload, now: Duration) -> List<Act
   // Only `finish_write` saves, so hearing readings isn't enough to earn a receipt for them.
   claim identical(@disk, old @disk)
 
-  // A truck that's still being heard loses its room only to one that has waited.
+  // A truck that's still being heard loses its room only to one that has waited, and is then owed a
+  // save.
   claim every other, session in old @memory.sessions {
     if other != upload.truck and now - session.heard_at < 10s {
-      @memory.sessions.has(other) or (old self).has_kept_waiting(upload, now)
+      @memory.sessions.has(other)
+        or ((old self).has_kept_waiting(upload, now) and @owed_saves.has(session.state.trip))
     }
   }
 
@@ -295,8 +302,9 @@ fn Station.open_session(edit self, upload: Upload, now: Duration) {
     }
   }
 
-  claim every other, _ in old @memory.sessions {
-    @memory.sessions.has(other) or (old self).has_kept_waiting(upload, now)
+  claim every other, session in old @memory.sessions {
+    @memory.sessions.has(other)
+      or ((old self).has_kept_waiting(upload, now) and @owed_saves.has(session.state.trip))
   }
 
   // A truck that has waited always gets a session, and getting one uses up its wait.
@@ -355,6 +363,17 @@ pub fn Station.hear_note(edit self, note: Note, now: Duration) -> List<Action> {
   }
 
   claim identical(@disk, old @disk)
+
+  // An answer for a trip that's owed a save is written, whatever the truck's session is doing. That
+  // settles just that one debt.
+  claim if note is :fetched(truck, state) and (old @owed_saves).has(state.trip) {
+    any action in result { identical(action, Action.write(truck, state)) }
+  }
+
+  claim every trip: TripId {
+    is_answered = note is :fetched(_, state) and state.trip == trip
+    @owed_saves.has(trip) == ((old @owed_saves).has(trip) and not is_answered)
+  }
 
   // A turn adds one to its own count, unless it or a later one of that truck's has been counted.
   claim if note is :turned(truck, turn) and not (old self).has_counted(truck, turn) {
