@@ -10,8 +10,8 @@
 1. Every reading counts once, toward the trip it was taken on, whatever stations handled it.
 2. A truck discards a reading only after a station confirms a saved state that includes it.
 3. A station never holds more sessions and copies than its memory has room for.
-4. Copies go to the turns that were observed most often, and a copy never pushes out a truck that's
-   being served.
+4. A session's copies go to the turns that had been seen most when the session opened, and a copy
+   never pushes out a truck that's being served.
 5. Once the gaps and outages end, every trip finishes, however wrong the guesses were and however
    short the turns are.
 6. Every preparation is counted in exactly one row, as used or under wasted.
@@ -38,7 +38,8 @@ The owner has settled these six. README.md gives the limits that follow from the
   confirmed.
 - A truck that waits for a station that's down keeps its room, until another has waited `wait_seconds`.
 - Stations learn only the turns that they get news of, and counts don't fade.
-- A copy is used once a session starts from it, and one that nobody withdraws is expired.
+- A copy is used once a session starts from it, and one that nobody withdraws is expired, unless it's
+  evicted first. So `wrong guess` can read low.
 
 The rest are the program's own choices.
 - A truck is near the station behind it for the first half of a road, and the one ahead after that.

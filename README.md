@@ -128,10 +128,18 @@ doesn't show a wait that follows a takeover.
 - **Counts don't fade.** With one copy, a fork that has seen 20 trucks go one way guesses wrong for
   the next 20 or so after the traffic moves.
 - **A copy is used once a session starts from it,** even if the truck never hears that.
-- **A copy that nobody withdraws is expired,** and keeps its room until then, 10 minutes after its
-  last refresh. That happens if a gap lasts that long, if the withdrawal is lost, or if a trip ends
-  after its last station has dropped the session that sent the copies. So `expired` can hold both
-  right and wrong guesses.
+- **A copy that nobody withdraws keeps its room** until it expires, 10 minutes after its last refresh,
+  and may keep a right copy out meanwhile. It may also be evicted before it expires. So `expired` and
+  `evicted for room` can hold both right and wrong guesses, and `wrong guess` can read low. Nobody
+  withdraws a copy if:
+  - a gap lasts until it expires
+  - the withdrawal is lost
+  - its trip ends after its last station has dropped the session that sent the copies
+  - a gap, however short, covers the truck's whole pass of the station after a fork, so that the fork
+    never hears which way it went
+  - the truck's next trip begins at once, at another station.
+- **A copy can go along the rarer turn.** A session keeps to the turns that were seen most when it
+  opened, so a slow truck's copies still go there after another turn has become busier.
 
 ## What's proved, and what's tested
 **Proved of the whole mine,** whatever its gaps and outages, and however messages are lost, repeated

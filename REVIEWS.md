@@ -1,4 +1,5 @@
 # Reviews
+The owner has since settled all three questions below. README.md and NOTES.md give the answers.
 
 ## 2027-01-08, at 5a46513
 **No bug found.** Two deliberate behaviors could hurt a user, and are for the owner to decide.

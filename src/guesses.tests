@@ -105,6 +105,17 @@ test "a right guess that expires is counted as expired" {
     == "prepared 1, wasted 1, expired 1"
 }
 
+test "a wrong guess isn't withdrawn if the next trip begins at once, at another station" {
+  // The second trip ends at the fork at 400 s.
+  (start, row) = each((400, "expired 1"), (401, "wrong guess 1"))
+  trips = [
+    trip("T1", 0, "pit fork dump"),
+    trip("T2", 328, "pit fork"),
+    trip("T2", start, "crusher yard"),
+  ]
+  expect rows(mine(trips)) == "prepared 2, used 1, wasted 1, {row}"
+}
+
 test "a route that passes the sender twice has each copy judged by its own pass" {
   route = each("pit fork dump fork crusher park", "pit fork crusher fork dump")
   lessons = ["pit fork crusher", "dump fork crusher", "crusher fork crusher"]

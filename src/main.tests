@@ -173,3 +173,11 @@ test "a takeover from a saved answer is reported as fetched" with scenarios {
 test "thirty trucks at one room all fetch, and their alarms take under 26 s" with scenarios {
   with_tool(() => expect_case("thirty_at_one_room", ""))
 }
+
+test "a wrong copy that a gap keeps from being withdrawn may be evicted" with scenarios {
+  with_tool(() => expect_case("wrong_copy_not_withdrawn", "--handovers"))
+}
+
+test "copies keep to the turns that were seen most when their session opened" with scenarios {
+  with_tool(() => expect_case("copy_along_rarer_turn", "--handovers"))
+}
