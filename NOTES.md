@@ -23,8 +23,8 @@
 9. For the same seed, adding or removing `alarms` changes nothing in the report's other sections.
 10. A value that a trip's `readings` don't give is just what it would have been without them.
 11. A session gives way only to a truck that has waited at least `wait_seconds` at that station.
-12. In a mine without `wait_seconds`, no session gives way, and the rules for waits change nothing.
-    Nor do they in any other run in which no session gives way.
+12. In a mine without `wait_seconds`, no session gives way. In any run in which none does, the rules
+    for waits change nothing.
 13. `wait_seconds` changes neither a trip's totals nor which alarms the control room lists.
 14. Each time a session gives way, its station saves the state in the next answer to a fetch that it
     gets for that trip, unless it loses power first.
@@ -66,7 +66,6 @@ The rest are the program's own choices.
 - A takeover from the disk, after a fetch that gave way, is `fetched, no copy` even if the first
   session found a stale copy, or the power was cut in between.
 - A session that's already waiting for a fetch goes on waiting when a fetched state's save finishes.
-- A station that saves a fetched state with no session for it sends its alarms when the save finishes.
 - A session ends after 10 seconds of silence, and a copy expires 10 minutes after its last refresh.
   Either may last up to a second longer. Copies that are left when the run ends count as expired.
 - The backhaul joins every pair of stations, and gaps don't affect it.

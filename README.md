@@ -26,8 +26,8 @@ a file that can't be read, and 3 if output was lost.
 - **After a wrong guess** there's no copy, so the station fetches the saved state from the station on
   the truck's receipt. It does the same if its copy is stale, and lacks a discarded reading.
 - The **control room** (src/control_room.stet) is always on, and is reached over the backhaul. A
-  station sends it an alarm as soon as it counts the due reading, or takes over a state that has the
-  alarm. While it has power it repeats that each second, until it hears the answer.
+  station sends it an alarm as soon as it counts the due reading, or takes over or saves a state that
+  has the alarm. While it has power it repeats that each second, until it hears the answer.
 
 ## A mine
 A JSON object, as in examples/. Times are whole seconds from the start, up to 366 days. Values in
@@ -117,11 +117,11 @@ doesn't show a wait that follows a takeover.
   get shorter as more trucks wait. So a truck may need two turns to get its state onto the station's
   disk, one to learn where to resend from, and one to resend. With 30 trucks at one room, a wait of 15
   and a 600 ms backhaul, the worst alarm takes 26 s.
-- **A short turn may carry just 64 readings,** and they count toward the next turn only once they're
-  saved. So if a round takes a minute or so, a truck that's driving can fall further and further behind,
-  and its alarms with it. With 30 trucks at one room for 100 minutes and a 600 ms radio, a wait of 120
-  can hold one up for 10 minutes, and a wait of 15 with minute-long saves for 26. The report doesn't
-  show how many turns were taken.
+- **Slow rounds can hold them up for longer.** A short turn may carry just 64 readings, and the next
+  goes on from those only once they're saved. So if a round takes a minute or more, a truck that's
+  driving can fall behind, with no upper bound. With 30 trucks at one room for 100 minutes, and 600 ms
+  links, a wait of 120 can hold up an alarm for 10 minutes. A wait of 15 with minute-long saves can
+  for 26 minutes. The report doesn't say that turns were the cause.
 - **Stations learn only the turns that they get news of.** A turn is missed if its news is lost, if
   news of that truck's later turn at that station overtakes it, or if the truck turns again before any
   station has heard it. So gaps beyond a fork can hide its busiest turn.
