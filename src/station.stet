@@ -154,7 +154,7 @@ pub fn Station.expire(edit self, now: Duration) {
   @memory.expire(now)
 }
 
-// Only the disk, the turns that were counted and the control room's answers survive.
+// It keeps only its disk, its turn counts, the control room's answers and what the report needs.
 pub fn Station.lose_power(edit self, now: Duration) {
   claim @waits.by_truck.is_empty() and @owed_saves.is_empty()
 
