@@ -122,6 +122,8 @@ doesn't show a wait that follows a takeover.
   driving can fall behind, with no upper bound. With 30 trucks at one room for 100 minutes, and 600 ms
   links, a wait of 120 can hold up an alarm for 10 minutes. A wait of 15 with minute-long saves can
   for 26 minutes. The report doesn't say that turns were the cause.
+- **A handover that waited for a fetch can say `needed no copy`.** That happens if the session that
+  had to fetch ends in silence or a power cut, and the next one starts from the disk.
 - **Stations learn only the turns that they get news of.** A turn is missed if its news is lost, if
   news of that truck's later turn at that station overtakes it, or if the truck turns again before any
   station has heard it. So gaps beyond a fork can hide its busiest turn.
