@@ -2,53 +2,40 @@
 import server/scenarios { CommandResult, run_command }
 import ./audit { checked_run }
 
+with scenarios
+
 const fork_mine: Str = embed "../examples/fork.json"
 const fork_report: Str = embed "../test/fork.out"
+const pilbara_mine: Str = embed "../examples/pilbara.json"
+
+// The owner's mines, each beside the report that's expected of it.
+const cases = embed "../test/cases/"
 
 fn with_tool(scene: fn()) {
   scenarios.run(main, autostart: false, files: [("fork.json", fork_mine)], scene)
 }
 
-test "the report on a small mine" with scenarios {
+fn case_file(name: Str) -> Text {
+  (_, bytes) = cases.first_where(file => file.0 == name) else panic("there's no case {name}")
+  bytes.utf8_lossy()
+}
+
+fn expect_case(name: Str, options: Str) {
+  with_tool(() => {
+    expect run_command("- {options}", input: case_file("{name}.json"))
+      == CommandResult { stdout: case_file("{name}.out") }
+  })
+}
+
+// The examples and the options
+
+test "the report on a small mine" {
   with_tool(() => {
     expect run_command("fork.json --handovers") == CommandResult { stdout: fork_report }
     expect run_command("- --handovers", input: fork_mine) == CommandResult { stdout: fork_report }
     expect run_command("fork.json").stdout == fork_report.cut_text("\nEach handover").0
   })
 }
-
-test "another seed gives other readings" with scenarios {
-  with_tool(() => {
-    expect run_command("fork.json --seed 2").stdout != run_command("fork.json").stdout
-  })
-}
-
-test "a mine with nothing in it gets an empty report" with scenarios {
-  with_tool(() => {
-    result = run_command("-", input: `{"stations": [], "roads": [], "trips": []}`)
-    expect result.exit_code == 0 and result.stdout.contains("Handover delays")
-  })
-}
-
-test "a bad mine exits with 1, and a missing file with 2" with scenarios {
-  with_tool(() => {
-    expect run_command("-", input: fork_mine.replace(`"to": "dump"`, `"to": "mill"`))
-      == CommandResult { exit_code: 1, stderr: "haul: roads[2]: there's no station named mill\n" }
-    expect run_command("x")
-      == CommandResult { exit_code: 2, stderr: "haul: \"x\": no such file or folder\n" }
-  })
-}
-
-test "--copies 0 turns preparation off, and leaves the trip totals as they were" with scenarios {
-  with_tool(() => {
-    stdout = run_command("fork.json --copies 0 --handovers").stdout
-    expect stdout.cut_text("Handover delays").0 == fork_report.cut_text("Handover delays").0
-    expect stdout.cut_text("Each handover").1?.count("fetched, no copy") == 6
-    expect run_command("fork.json --copies -1").exit_code == 2
-  })
-}
-
-const pilbara_mine: Str = embed "../examples/pilbara.json"
 
 test "the larger example keeps the rules, and has the same totals with or without copies" {
   var mine = scenario.parse(pilbara_mine)
@@ -57,24 +44,29 @@ test "the larger example keeps the rules, and has the same totals with or withou
   expect checked_run(mine).saved_trips() == with_copies
 }
 
-// Mines with given readings, alarms or waits, each beside the report that the owner expects of it.
-const cases = embed "../test/cases/"
-
-fn case_file(name: Str) -> Text {
-  (_, bytes) = cases.first_where(file => file.0 == name) else panic("there's no case {name}")
-  bytes.utf8_lossy()
+test "a mine with nothing in it gets an empty report" {
+  with_tool(() => {
+    result = run_command("-", input: `{"stations": [], "roads": [], "trips": []}`)
+    expect result.exit_code == 0 and result.stdout.contains("Handover delays")
+  })
 }
 
-fn expect_case(name: Str, options: Str) {
-  expect run_command("- {options}", input: case_file("{name}.json"))
-    == CommandResult { stdout: case_file("{name}.out") }
+test "another seed gives other readings" {
+  with_tool(() => {
+    expect run_command("fork.json --seed 2").stdout != run_command("fork.json").stdout
+  })
 }
 
-test "a spell carries on across a handover, and a rule with no alarm has a row" with scenarios {
-  with_tool(() => expect_case("spell_across_handover", "--alarms"))
+test "--copies 0 turns preparation off, and leaves the trip totals as they were" {
+  with_tool(() => {
+    stdout = run_command("fork.json --copies 0 --handovers").stdout
+    expect stdout.cut_text("Handover delays").0 == fork_report.cut_text("Handover delays").0
+    expect stdout.cut_text("Each handover").1?.count("fetched, no copy") == 6
+    expect run_command("fork.json --copies -1").exit_code == 2
+  })
 }
 
-test "with no alarms, --alarms adds only its headings" with scenarios {
+test "with no alarms, --alarms adds only its headings" {
   with_tool(() => {
     mine = fork_mine.replace(`"radio"`, each(`"radio"`, `"alarms": [], "radio"`))
     expect run_command("- --alarms --handovers", input: mine).stdout
@@ -82,31 +74,18 @@ test "with no alarms, --alarms adds only its headings" with scenarios {
   })
 }
 
-test "only a trip's first spell gives an alarm, and ties go by trip and then rule" with scenarios {
-  with_tool(() => expect_case("first_spell_and_order", "--alarms"))
+// Input that's refused
+
+test "a bad mine exits with 1, and a missing file with 2" {
+  with_tool(() => {
+    expect run_command("-", input: fork_mine.replace(`"to": "dump"`, `"to": "mill"`))
+      == CommandResult { exit_code: 1, stderr: "haul: roads[2]: there's no station named mill\n" }
+    expect run_command("x")
+      == CommandResult { exit_code: 2, stderr: "haul: \"x\": no such file or folder\n" }
+  })
 }
 
-test "an alarm that's due at a handover waits for the takeover" with scenarios {
-  with_tool(() => expect_case("due_at_handover", "--handovers --alarms"))
-}
-
-test "an alarm waits for a gap, and for the last trip's readings" with scenarios {
-  with_tool(() => expect_case("gap_across_trips", "--alarms"))
-}
-
-test "an alarm is listed once, despite an outage and repeats" with scenarios {
-  with_tool(() => expect_case("outage_and_repeats", "--alarms"))
-}
-
-test "given readings go into the totals, and add no section" with scenarios {
-  with_tool(() => expect_case("readings_without_rules", ""))
-}
-
-test "simulated readings raise alarms too, which wait for room" with scenarios {
-  with_tool(() => expect_case("crowded_and_lossy", "--seed 7"))
-}
-
-test "a rule with two limits exits with 1" with scenarios {
+test "a rule with two limits exits with 1" {
   with_tool(() => {
     why = "must have exactly one of celsius_at_least, kpa_at_most and tonnes_at_least"
     expect run_command("-", input: case_file("two_limits.json"))
@@ -114,35 +93,7 @@ test "a rule with two limits exits with 1" with scenarios {
   })
 }
 
-test "two trucks take turns at a station with one room" with scenarios {
-  with_tool(() => expect_case("taking_turns", "--handovers"))
-}
-
-test "a wait may end just as the other truck leaves" with scenarios {
-  with_tool(() => expect_case("wait_ends_as_room_frees", "--handovers"))
-}
-
-test "the earliest session gives way, and its truck's alarm is later" with scenarios {
-  with_tool(() => expect_case("earliest_gives_way", "--handovers --alarms"))
-}
-
-test "a session that's waiting for a station that's down gives way" with scenarios {
-  with_tool(() => expect_case("gives_way_in_outage", "--handovers --alarms"))
-}
-
-test "a power cut ends a wait" with scenarios {
-  with_tool(() => expect_case("wait_lost_with_power", "--handovers"))
-}
-
-test "a wait begins with a refusal, and runs on through a gap" with scenarios {
-  with_tool(() => expect_case("wait_through_gap", "--handovers"))
-}
-
-test "a wait at one station doesn't count at the next" with scenarios {
-  with_tool(() => expect_case("wait_at_each_station", "--handovers"))
-}
-
-test "a wait of no seconds exits with 1" with scenarios {
+test "a wait of no seconds exits with 1" {
   with_tool(() => {
     mine = case_file("taking_turns.json").replace(`"wait_seconds": 15`, `"wait_seconds": 0`)
     result = run_command("-", input: mine)
@@ -150,34 +101,94 @@ test "a wait of no seconds exits with 1" with scenarios {
   })
 }
 
-test "parked trucks' alarms don't wait for turns that are too short for a fetch" with scenarios {
-  with_tool(() => expect_case("parked_short_turns", "--handovers --alarms"))
+// The owner's cases: handovers and copies
+
+test "a wrong copy that a gap keeps from being withdrawn may be evicted" {
+  expect_case("wrong_copy_not_withdrawn", "--handovers")
 }
 
-test "driving trucks' alarms don't wait for turns that are too short for a fetch" with scenarios {
-  with_tool(() => expect_case("driving_short_turns", "--handovers --alarms"))
+test "copies keep to the turns that were seen most when their session opened" {
+  expect_case("copy_along_rarer_turn", "--handovers")
 }
 
-test "an answer is saved even if it comes several turns after its fetch" with scenarios {
-  with_tool(() => expect_case("answer_outlasts_turns", "--handovers --alarms"))
+// The owner's cases: given readings and alarms
+
+test "given readings go into the totals, and add no section" {
+  expect_case("readings_without_rules", "")
 }
 
-test "a power cut makes a station forget to save an answer" with scenarios {
-  with_tool(() => expect_case("owed_save_lost_with_power", "--handovers --alarms"))
+test "a spell carries on across a handover, and a rule with no alarm has a row" {
+  expect_case("spell_across_handover", "--alarms")
 }
 
-test "a takeover from a saved answer is reported as fetched" with scenarios {
-  with_tool(() => expect_case("takeover_from_saved_answer", "--handovers --alarms"))
+test "only a trip's first spell gives an alarm, and ties go by trip and then rule" {
+  expect_case("first_spell_and_order", "--alarms")
 }
 
-test "thirty trucks at one room all fetch, and their alarms take under 26 s" with scenarios {
-  with_tool(() => expect_case("thirty_at_one_room", ""))
+test "an alarm that's due at a handover waits for the takeover" {
+  expect_case("due_at_handover", "--handovers --alarms")
 }
 
-test "a wrong copy that a gap keeps from being withdrawn may be evicted" with scenarios {
-  with_tool(() => expect_case("wrong_copy_not_withdrawn", "--handovers"))
+test "an alarm waits for a gap, and for the last trip's readings" {
+  expect_case("gap_across_trips", "--alarms")
 }
 
-test "copies keep to the turns that were seen most when their session opened" with scenarios {
-  with_tool(() => expect_case("copy_along_rarer_turn", "--handovers"))
+test "an alarm is listed once, despite an outage and repeats" {
+  expect_case("outage_and_repeats", "--alarms")
+}
+
+test "simulated readings raise alarms too, which wait for room" {
+  expect_case("crowded_and_lossy", "--seed 7")
+}
+
+// The owner's cases: giving way
+
+test "two trucks take turns at a station with one room" {
+  expect_case("taking_turns", "--handovers")
+}
+
+test "a wait may end just as the other truck leaves" {
+  expect_case("wait_ends_as_room_frees", "--handovers")
+}
+
+test "the earliest session gives way, and its truck's alarm is later" {
+  expect_case("earliest_gives_way", "--handovers --alarms")
+}
+
+test "a session that's waiting for a station that's down gives way" {
+  expect_case("gives_way_in_outage", "--handovers --alarms")
+}
+
+test "a power cut ends a wait" { expect_case("wait_lost_with_power", "--handovers") }
+
+test "a wait begins with a refusal, and runs on through a gap" {
+  expect_case("wait_through_gap", "--handovers")
+}
+
+test "a wait at one station doesn't count at the next" {
+  expect_case("wait_at_each_station", "--handovers")
+}
+
+test "parked trucks' alarms don't wait for turns that are too short for a fetch" {
+  expect_case("parked_short_turns", "--handovers --alarms")
+}
+
+test "driving trucks' alarms don't wait for turns that are too short for a fetch" {
+  expect_case("driving_short_turns", "--handovers --alarms")
+}
+
+test "an answer is saved even if it comes several turns after its fetch" {
+  expect_case("answer_outlasts_turns", "--handovers --alarms")
+}
+
+test "a power cut makes a station forget to save an answer" {
+  expect_case("owed_save_lost_with_power", "--handovers --alarms")
+}
+
+test "a takeover from a saved answer is reported as fetched" {
+  expect_case("takeover_from_saved_answer", "--handovers --alarms")
+}
+
+test "thirty trucks at one room all fetch, and their alarms take under 26 s" {
+  expect_case("thirty_at_one_room", "")
 }
