@@ -80,8 +80,16 @@ test "a bad mine exits with 1, and a missing file with 2" {
   with_tool(() => {
     expect run_command("-", input: fork_mine.replace(`"to": "dump"`, `"to": "mill"`))
       == CommandResult { exit_code: 1, stderr: "haul: roads[2]: there's no station named mill\n" }
-    expect run_command("x")
-      == CommandResult { exit_code: 2, stderr: "haul: \"x\": no such file or folder\n" }
+    expect run_command("absent.json")
+      == CommandResult { exit_code: 2, stderr: "haul: \"absent.json\": no such file or folder\n" }
+  })
+}
+
+test "a route with no road exits with 1" {
+  with_tool(() => {
+    why = "there's no road from pit to dump"
+    expect run_command("-", input: case_file("route_without_road.json"))
+      == CommandResult { exit_code: 1, stderr: "haul: trips[1]: {why}\n" }
   })
 }
 
@@ -102,6 +110,30 @@ test "a wait of no seconds exits with 1" {
 }
 
 // The owner's cases: handovers and copies
+
+test "a dead zone is in the same place whichever way it's driven" {
+  expect_case("dead_zone_both_ways", "--handovers")
+}
+
+test "a slow backhaul leaves a copy stale, and the state is fetched" {
+  expect_case("stale_copy", "--handovers")
+}
+
+test "a copy that's lost in an outage is prepared again with the next save" {
+  expect_case("copy_lost_in_outage", "--handovers")
+}
+
+test "--copies overrides the file, at a fork where trips start" {
+  expect_case("fork_at_start", "--copies 1 --handovers")
+}
+
+test "a fetch waits out outages that overlap and touch" {
+  expect_case("overlapping_outages", "--handovers")
+}
+
+test "a takeover from the disk needed no copy if its fetch ended in silence" {
+  expect_case("fetch_ends_in_silence", "--handovers")
+}
 
 test "a wrong copy that a gap keeps from being withdrawn may be evicted" {
   expect_case("wrong_copy_not_withdrawn", "--handovers")

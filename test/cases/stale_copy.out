@@ -1,0 +1,44 @@
+Trips
+  trip  truck  from  to    readings  metres  tonne-km  max °C  min kPa  hot s
+  1     T1     pit   fork        60     600     120.0      60      700      0
+  2     T2     pit   fork        60     600     120.0      60      700      0
+  all                           120    1200     240.0
+
+Handover delays
+  state                count  median ms  95% ms  worst ms
+  prepared copy            0          -       -         -
+  fetched, stale copy      1       4020    4020      4020
+  fetched, no copy         1       4020    4020      4020
+  needed no copy           0          -       -         -
+  missed                   0          -       -         -
+
+Preparations
+  prepared             1
+  used                 0
+  wasted               1
+    wrong guess        0
+    passed unused      0
+    stale on arrival   1
+    evicted for room   0
+    expired            0
+    lost in an outage  0
+
+Stations
+  station  memory  peak  prepared  wasted  refused
+  pit           8     1         0       0        0
+  fork          8     1         1       1        0
+
+Turns learned at forks
+  at  from  to  seen
+
+Traffic
+  radio messages     254
+    lost               0
+  backhaul messages   22
+    lost               0
+  readings resent      0
+
+Each handover
+  trip  from  to    state                at s  delay ms
+  1     pit   fork  fetched, no copy       31      4020
+  2     pit   fork  fetched, stale copy   231      4020
