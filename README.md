@@ -57,16 +57,16 @@ its own, exactly one of `celsius_at_least`, `kpa_at_most` and `tonnes_at_least`,
 3,600). Its alarm is due at the reading that completes that many in a row that meet it. A spell carries
 on across handovers but not into the next trip, and only a trip's first one gives an alarm.
 
-**Taking turns.** With `wait_seconds`, a truck's wait begins when a station first turns its upload away
+**Giving way.** With `wait_seconds`, a truck's wait begins when a station first keeps it out
 for lack of room, and runs on through a gap. It's forgotten when the truck gets a session, leaves or
-turns to uploading another trip, or the station loses power. Once it has waited that long, an upload
+begins uploading another trip, or the station loses power. Once it has waited that long, an upload
 that finds no room takes that of the session that was opened earliest. A copy still gives way first,
 with no wait. The session ends as a silent one does: nothing is sent, its saves finish and its copies
 stay. Its truck goes on uploading, so it waits in turn. Getting a room back isn't another handover.
 
-Each time a session gives way, its station saves the state in the next answer to a fetch that it gets
+Each time a session gives way, its station saves the next fetched state that it gets
 for that trip, unless a power cut makes it forget to. It does so whether or not the trip has ended, or
-the truck has a session then or needs that answer. Like any save, it takes `save_ms`, a truck that's
+the truck has a session then or needs that state. Like any save, it takes `save_ms`, a truck that's
 being served is told when it finishes, and later sessions can start from it.
 
 This has a price. More readings are resent, a truck that gave way has later alarms, and Handover delays
@@ -112,16 +112,16 @@ doesn't show a wait that follows a takeover.
 - **A truck that waits for a station that's down keeps its room.** With no usable copy, it waits for
   the station that has its saved state, however long that takes. If the station that it's near is
   full, other trucks wait too, unless the mine has `wait_seconds`. Then it gives way like any other.
-- **Short turns still hold up alarms, by a few rounds.** A round is `wait_seconds`, a fetch, a save, a
-  round trip by radio and two seconds. A session that gives way forgets what it hasn't saved, and turns
-  get shorter as more trucks wait. So a truck may need two turns to get its state onto the station's
+- **Short sessions still hold up alarms, by a few rounds.** A round is `wait_seconds`, a fetch, a save, a
+  round trip by radio and two seconds. A session that gives way forgets what it hasn't saved, and sessions
+  get shorter as more trucks wait. So a truck may need two sessions to get its state onto the station's
   disk, one to learn where to resend from, and one to resend. With 30 trucks at one room, a wait of 15
   and a 600 ms backhaul, the worst alarm takes 26 s.
-- **Slow rounds can hold them up for longer.** A short turn may carry just 64 readings, and the next
+- **Slow rounds can hold them up for longer.** A short session may carry just 64 readings, and the next
   goes on from those only once they're saved. So if a round takes a minute or more, a truck that's
   driving can fall behind, with no upper bound. With 30 trucks at one room for 100 minutes, and 600 ms
   links, a wait of 120 can hold up an alarm for 10 minutes. A wait of 15 with minute-long saves can
-  for 26 minutes. The report doesn't say that turns were the cause.
+  for 26 minutes. The report doesn't say that waits were the cause.
 - **A handover that waited for a fetch can say `needed no copy`.** That happens if the session that
   had to fetch ends in silence or a power cut, and the next one starts from the disk.
 - **Stations learn only the turns that they get news of.** A turn is missed if its news is lost, if
@@ -172,10 +172,10 @@ don't show that a run ends, or that it never panics.
   those turns, even if another has since become busier.
 - If a truck has been heard in the last 10 seconds, another's upload can take its room only after
   waiting `wait_seconds` there, and never in a mine without that field. A wait counts from when the
-  truck was turned away. It's forgotten if the truck gets a session, leaves or turns to another trip,
+  truck was kept out. It's forgotten if the truck gets a session, leaves or uploads another trip,
   or the power is cut.
-- When such a truck does lose its room to an upload, the station begins to save the state in the next
-  answer to a fetch for that trip, unless the power is cut first.
+- When such a truck does lose its room to an upload, the station begins to save the next
+  fetched state for that trip, unless the power is cut first.
 - Every copy that it accepts is still held, or is counted under exactly one outcome. The counts of
   wrong guesses and passed copies add up to the withdrawn ones.
 
@@ -204,8 +204,8 @@ asked to discard or skip more readings than it took, and that a finished trip ha
 - That a session gives way only to a truck that has waited. The proof above covers uploads, but not
   finished saves or messages from other stations.
 - That a wait runs on until its truck gets a room, on time, and that the earliest session gives way.
-- That no other answer to a fetch is saved, that later sessions start from one that is, and that trips
-  finish however short the turns are.
+- That no other fetched state is saved, that later sessions start from one that is, and that trips
+  finish however short the sessions are.
 - That a handover whose fetch gave way isn't reported as `needed no copy`.
 - That an alarm waits five rounds at most, in queues of up to 12 trucks with waits of up to 15 s, saves
   of up to 3 s, and nothing lost or cut off.

@@ -57,7 +57,7 @@ test "another seed gives other readings" {
   })
 }
 
-test "--copies 0 turns preparation off, and leaves the trip totals as they were" {
+test "--copies 0 prepares nothing, and leaves the trip totals as they were" {
   with_tool(() => {
     stdout = run_command("fork.json --copies 0 --handovers").stdout
     expect stdout.cut_text("Handover delays").0 == fork_report.cut_text("Handover delays").0
@@ -103,7 +103,7 @@ test "a rule with two limits exits with 1" {
 
 test "a wait of no seconds exits with 1" {
   with_tool(() => {
-    mine = case_file("taking_turns.json").replace(`"wait_seconds": 15`, `"wait_seconds": 0`)
+    mine = case_file("sharing_one_room.json").replace(`"wait_seconds": 15`, `"wait_seconds": 0`)
     result = run_command("-", input: mine)
     expect result.exit_code == 1 and result.stdout == "" and result.stderr.contains("wait_seconds")
   })
@@ -175,9 +175,7 @@ test "simulated readings raise alarms too, which wait for room" {
 
 // The owner's cases: giving way
 
-test "two trucks take turns at a station with one room" {
-  expect_case("taking_turns", "--handovers")
-}
+test "two trucks share a station's only room" { expect_case("sharing_one_room", "--handovers") }
 
 test "a wait may end just as the other truck leaves" {
   expect_case("wait_ends_as_room_frees", "--handovers")
@@ -201,24 +199,24 @@ test "a wait at one station doesn't count at the next" {
   expect_case("wait_at_each_station", "--handovers")
 }
 
-test "parked trucks' alarms don't wait for turns that are too short for a fetch" {
-  expect_case("parked_short_turns", "--handovers --alarms")
+test "parked trucks' alarms don't wait for sessions that are too short for a fetch" {
+  expect_case("parked_short_sessions", "--handovers --alarms")
 }
 
-test "driving trucks' alarms don't wait for turns that are too short for a fetch" {
-  expect_case("driving_short_turns", "--handovers --alarms")
+test "driving trucks' alarms don't wait for sessions that are too short for a fetch" {
+  expect_case("driving_short_sessions", "--handovers --alarms")
 }
 
-test "an answer is saved even if it comes several turns after its fetch" {
-  expect_case("answer_outlasts_turns", "--handovers --alarms")
+test "a fetched state is saved even if it comes several sessions after its fetch" {
+  expect_case("fetch_outlasts_sessions", "--handovers --alarms")
 }
 
-test "a power cut makes a station forget to save an answer" {
+test "a power cut makes a station forget to save a fetched state" {
   expect_case("owed_save_lost_with_power", "--handovers --alarms")
 }
 
-test "a takeover from a saved answer is reported as fetched" {
-  expect_case("takeover_from_saved_answer", "--handovers --alarms")
+test "a takeover from a fetched state that was saved is reported as fetched" {
+  expect_case("takeover_from_owed_save", "--handovers --alarms")
 }
 
 test "thirty trucks at one room all fetch, and their alarms take under 26 s" {

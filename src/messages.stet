@@ -4,7 +4,7 @@ import ./disk { Receipt }
 import ./history { History }
 import ./ids { StationId, TripId, TruckId }
 
-// A truck numbers its visits. One begins when it comes to another station or turns to its next
+// A truck numbers its visits. One begins when it comes to another station or moves on to its next
 // trip, so a higher number makes everything with a lower one out of date.
 pub type Visit = Size
 

@@ -127,7 +127,7 @@ pub fn random_mine_with_waits(seed: Int) -> Scenario {
 }
 
 // Trucks crowd into a small station, and each overheats once, on the way or as it parks. Nothing is
-// lost or cut off, so only the turns can hold up an alarm.
+// lost or cut off, so only the waits for room can hold up an alarm.
 pub fn random_queue(seed: Int) -> Scenario {
   var rng = random.new(seed)
   seconds = pick(edit rng, [20, 60, 500])

@@ -91,7 +91,7 @@ test "nothing is sent either way in a dead zone, a gap or an outage, and only th
     mine(trips, outages),
   )
 
-  // On so slow a radio, uploads still arrive after the silence has begun, and mustn't be answered.
+  // On so slow a radio, uploads still arrive after the silence has begun, and must get no reply.
   // The half second keeps one from arriving in the very instant that the truck enters the zone.
   plan.radio.delay_ms = 7500
   expect silent_seconds(plan) == List.filled_by(10, at => 26 + at)
@@ -126,7 +126,7 @@ test "a mine with no trips has nothing to do" { expect checked_run(mine([])).han
 const prepared: Takeover? = Takeover { source: :prepared, delay: 20ms }
 
 // One truck takes these routes, far apart in time.
-fn in_turn(routes: [Str]) -> List<Text> {
+fn far_apart(routes: [Str]) -> List<Text> {
   List.filled_by(routes.size, at => trip(routes[at], at * 1000))
 }
 
@@ -135,7 +135,7 @@ fn Simulation.outcomes(self, outcome: Outcome) -> List<Int> {
 }
 
 test "once a route has been seen, copies are waiting along it" {
-  simulation = checked_run(mine(in_turn(["pit fork crusher", "pit fork crusher"])))
+  simulation = checked_run(mine(far_apart(["pit fork crusher", "pit fork crusher"])))
   expect simulation.takeovers() == [fetched, fetched, prepared, prepared]
   expect simulation.outcomes(:used) == [0, 1, 1, 0]
 }
@@ -144,7 +144,7 @@ test "with one copy, a truck on the rarer turn fetches, and the wrong guess is w
   routes = [
     "pit fork dump", "pit fork crusher", "pit fork crusher", "pit fork crusher", "pit fork dump",
   ]
-  simulation = checked_run(mine(in_turn(routes), `, "copies": 1`))
+  simulation = checked_run(mine(far_apart(routes), `, "copies": 1`))
   expect simulation.takeovers()[6..] == [prepared, prepared, prepared, fetched]
   expect simulation.outcomes(:withdrawn) == [0, 0, 1, 2]
   expect guesses.judge(simulation).wrong == 3
@@ -152,7 +152,7 @@ test "with one copy, a truck on the rarer turn fetches, and the wrong guess is w
 
 test "with two copies, either turn is ready, and one copy is wasted each time" {
   routes = ["pit fork dump", "pit fork crusher", "pit fork crusher", "pit fork dump"]
-  simulation = checked_run(mine(in_turn(routes)))
+  simulation = checked_run(mine(far_apart(routes)))
   expect simulation.takeovers()[4..] == [prepared, prepared, prepared, prepared]
   expect simulation.outcomes(:withdrawn) == [0, 0, 1, 2]
   expect guesses.judge(simulation).wrong == 3
@@ -160,7 +160,7 @@ test "with two copies, either turn is ready, and one copy is wasted each time" {
 
 test "a full station keeps the copy for the turn that was seen more, whichever came first" {
   // Both trucks are on their way to the fork at once. The one from the pit gets there first.
-  lessons = in_turn(["pit fork", "pit fork", "dump fork"])
+  lessons = far_apart(["pit fork", "pit fork", "dump fork"])
   rivals = [trip("pit fork", 5000), trip("dump fork", each(4990, 5010), truck: "T2")]
   var plan = mine(lessons + rivals)
   plan.stations[1].memory = 1
@@ -170,14 +170,14 @@ test "a full station keeps the copy for the turn that was seen more, whichever c
 }
 
 test "a trip that stops short withdraws its copies" {
-  simulation = checked_run(mine(in_turn(["pit fork crusher", "pit fork"])))
+  simulation = checked_run(mine(far_apart(["pit fork crusher", "pit fork"])))
   expect simulation.outcomes(:withdrawn) == [0, 0, 1, 0]
   expect guesses.judge(simulation).wrong == 1
 }
 
 test "a copy that the truck never reaches by radio expires" {
   gap = `, "gaps": [{"station": "crusher", "from": 1000, "until": 2000}]`
-  simulation = checked_run(mine(in_turn(["pit fork crusher", "pit fork crusher"]), gap))
+  simulation = checked_run(mine(far_apart(["pit fork crusher", "pit fork crusher"]), gap))
   expect simulation.outcomes(:expired) == [0, 0, 1, 0]
 }
 
@@ -188,7 +188,7 @@ test "a power cut at any second, of any station on the route, loses no reading" 
 
   // Slow saves make sure that some cuts come in the middle of one.
   more = ", \"save_ms\": 2500, \"outages\": [{outage}]"
-  _ = checked_run(mine(in_turn(["pit fork crusher", "pit fork crusher"]), more))
+  _ = checked_run(mine(far_apart(["pit fork crusher", "pit fork crusher"]), more))
 }
 
 test "a save that's cut short never reaches the disk" {
@@ -206,20 +206,20 @@ test "a truck waits for the station that has its saved state to come back" {
 
 test "a prepared copy carries the trip past an outage of the station behind" {
   outage = `, "outages": [{"station": "pit", "from": 1030, "until": 5000}]`
-  simulation = checked_run(mine(in_turn(["pit fork", "pit fork"]), outage))
+  simulation = checked_run(mine(far_apart(["pit fork", "pit fork"]), outage))
   expect simulation.takeovers()[1] == prepared
 }
 
 test "a copy that's lost with the power is reported" {
   outage = `, "outages": [{"station": "fork", "from": 1025, "until": 1026}]`
-  simulation = checked_run(mine(in_turn(["pit fork", "pit fork"]), outage))
+  simulation = checked_run(mine(far_apart(["pit fork", "pit fork"]), outage))
   expect simulation.outcomes(:lost_power) == [0, 1, 0, 0]
 }
 
 test "a copy that expired at a quiet station isn't blamed on a later outage" {
   gap = `, "gaps": [{"station": "fork", "from": 1000, "until": 3000}]`
   outage = `, "outages": [{"station": "fork", "from": 2000, "until": 2001}]`
-  simulation = checked_run(mine(in_turn(["pit fork", "pit fork"]), gap + outage))
+  simulation = checked_run(mine(far_apart(["pit fork", "pit fork"]), gap + outage))
   expect simulation.outcomes(:expired) == [0, 1, 0, 0]
 }
 
@@ -227,7 +227,7 @@ test "a save that ends after its session doesn't prolong the session's copies" {
   // The pit last hears the truck at 1030 s, and its saves end from 1070 s on. So its only copy is
   // the one from 1000 s, which has expired when the radio comes back.
   more = `, "save_ms": 60000, "gaps": [{"station": "fork", "from": 1000, "until": 1650}]`
-  simulation = checked_run(mine(in_turn(["pit fork", "pit fork"]), more))
+  simulation = checked_run(mine(far_apart(["pit fork", "pit fork"]), more))
   expect simulation.outcomes(:expired) == [0, 1, 0, 0]
 }
 
@@ -254,7 +254,7 @@ test "a receipt that's still under way at a handover doesn't undo the takeover" 
   // The pit confirms 30 readings at 1030.8 s, and then loses power. The truck comes near the fork
   // at 1031 s, before it hears that, and the fork takes over with a copy of the first 20.
   more = `, "save_ms": 400, "outages": [{"station": "pit", "from": 1031, "until": 5000}]`
-  var plan = mine(in_turn(["pit fork crusher", "pit fork crusher"]), more)
+  var plan = mine(far_apart(["pit fork crusher", "pit fork crusher"]), more)
   plan.radio.delay_ms = 400
   plan.backhaul.delay_ms = 1000
 
@@ -450,7 +450,7 @@ fn crowded_mine(truck_count: Size, wait_seconds: Int) -> Scenario {
   plan
 }
 
-test "parked trucks all finish, even if their turns are too short for a fetch" {
+test "parked trucks all finish, even if their sessions are too short for a fetch" {
   var plan = crowded_mine(truck_count: each(2, 3, 6), wait_seconds: each(1, 2, 5))
   plan.radio.delay_ms = each(10, 500, 1000)
   plan.backhaul.delay_ms = each(600, 1000, 3000)

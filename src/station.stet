@@ -67,7 +67,7 @@ pub type Station {
   expired_at: Duration = 0s,
 
   // The trips whose next fetched state is to be saved. A session that gives way forgets what it
-  // fetched, and the next turn may be too short to fetch it again. One that starts from the disk
+  // fetched, and the next one may be too short to fetch it again. One that starts from the disk
   // makes progress with a single upload.
   owed_saves: Set<TripId> = Set(),
 
@@ -106,7 +106,7 @@ pub type Station {
     identical(@waits, old @waits)
   }
 
-  // It forgets a save that it owes only when an answer comes, or the power is cut.
+  // It forgets a save that it owes only when a fetched state comes, or the power is cut.
   claim every method except [hear_note, lose_power] {
     every trip in old @owed_saves { @owed_saves.has(trip) }
   }
@@ -174,7 +174,7 @@ fn Station.note_visit(edit self, truck: TruckId, visit: Visit) -> Bool {
   newest == visit
 }
 
-// It turned this truck away during this same visit, at least the limit ago.
+// It kept this truck out during this same visit, at least the limit ago.
 pub spec fn Station.has_kept_waiting(self, upload: Upload, now: Duration) -> Bool {
   @waits.limit is some(limit)
     and @waits.by_truck.get(upload.truck) is some(wait)
@@ -364,15 +364,15 @@ pub fn Station.hear_note(edit self, note: Note, now: Duration) -> List<Action> {
 
   claim identical(@disk, old @disk)
 
-  // An answer for a trip that's owed a save is written, whatever the truck's session is doing. That
-  // settles just that one debt.
+  // A fetched state whose trip is owed a save is written, whatever the truck's session is doing.
+  // That settles just that one debt.
   claim if note is :fetched(truck, state) and (old @owed_saves).has(state.trip) {
     any action in result { identical(action, Action.write(truck, state)) }
   }
 
   claim every trip: TripId {
-    is_answered = note is :fetched(_, state) and state.trip == trip
-    @owed_saves.has(trip) == ((old @owed_saves).has(trip) and not is_answered)
+    is_settled = note is :fetched(_, state) and state.trip == trip
+    @owed_saves.has(trip) == ((old @owed_saves).has(trip) and not is_settled)
   }
 
   // A turn adds one to its own count, unless it or a later one of that truck's has been counted.

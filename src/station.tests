@@ -55,7 +55,7 @@ test "a station that lacks discarded readings fetches them before it takes over"
   expect station.hear_note(:fetched(truck, state_with(20)), 1s) == []
 }
 
-test "a fetch is answered from the disk" {
+test "a fetch gets the state from the disk" {
   var station = new_station()
   _ = station.finish_write(truck, state_with(10), 0s)
   expect station.hear_note(:fetch(truck, trip, behind), 0s)
@@ -298,7 +298,7 @@ test "a truck takes a room once it has waited, and the one that gave way isn't t
   expect station.served() == [0]
 }
 
-test "a truck that gave way waits afresh, from when it's next turned away" {
+test "a truck that gave way waits afresh, from when it's next kept out" {
   var station = full_station([1])
   for (sender, turned_away_at) in [(0, 1s), (1, 6s), (0, 11s)] {
     station.hear_from(sender, turned_away_at)
@@ -367,7 +367,7 @@ test "a session's save finishes after it gives way, and its truck goes on from t
 }
 
 // The upload's truck waits 3 s for the only room, and 3 s later gives it back to truck 1.
-fn Station.give_turn(edit self, upload: Upload, from: Duration) {
+fn Station.lend_room(edit self, upload: Upload, from: Duration) {
   for now in [from, from + 3s] { _ = @hear_upload(upload, now) }
   expect @served() == [0]
 
@@ -375,62 +375,62 @@ fn Station.give_turn(edit self, upload: Upload, from: Duration) {
   expect @served() == [1]
 }
 
-fn answer(count: Size) -> Note { :fetched(truck, state_with(count)) }
+fn fetched(count: Size) -> Note { :fetched(truck, state_with(count)) }
 
 fn write(count: Size) -> Action { :write(truck, state_with(count)) }
 
-test "each time a session gives way, just the next answer for its trip is saved" {
+test "each time a session gives way, just the next fetched state for its trip is saved" {
   var station = full_station([1])
   upload = each(arrival(20), Upload { ..arrival(20), final_count: 30 }, hello())
   for from in [0s, 6s] {
-    station.give_turn(upload, from)
+    station.lend_room(upload, from)
     expect station.hear_note(:fetched(truck, state_with(20, of: TripId(7))), from + 6s) == []
-    expect station.hear_note(answer(20), from + 6s) == [write(20)]
-    expect station.hear_note(answer(20), from + 6s) == []
+    expect station.hear_note(fetched(20), from + 6s) == [write(20)]
+    expect station.hear_note(fetched(20), from + 6s) == []
   }
 }
 
-test "two turns that end before an answer comes are owed one save" {
+test "two sessions that give way before a fetched state comes are owed one save" {
   var station = full_station([1])
-  for from in [0s, 6s] { station.give_turn(arrival(20), from) }
-  expect station.hear_note(answer(20), 12s) == [write(20)]
-  expect station.hear_note(answer(20), 12s) == []
+  for from in [0s, 6s] { station.lend_room(arrival(20), from) }
+  expect station.hear_note(fetched(20), 12s) == [write(20)]
+  expect station.hear_note(fetched(20), 12s) == []
 }
 
-test "an answer isn't saved after a power cut, or for a session that only fell silent" {
+test "a fetched state isn't saved after a power cut, or for a session that only fell silent" {
   var station = full_station([1])
-  station.give_turn(arrival(20), 0s)
+  station.lend_room(arrival(20), 0s)
   station.lose_power(6s)
-  expect station.hear_note(answer(20), 7s) == []
+  expect station.hear_note(fetched(20), 7s) == []
 
   _ = station.hear_upload(arrival(20), 8s)
   station.hear_from(1, 18s)
-  expect station.served() == [1] and station.hear_note(answer(20), 18s) == []
+  expect station.served() == [1] and station.hear_note(fetched(20), 18s) == []
 }
 
-test "an answer is saved during a later session, needed or not, and its truck is told" {
+test "a fetched state is saved during a later session, needed or not, and its truck is told" {
   var station = full_station([1])
-  station.give_turn(arrival(20), 0s)
+  station.lend_room(arrival(20), 0s)
   for now in [6s, 9s] { _ = station.hear_upload(arrival(20), now) }
   var served = copy station
-  expect served.hear_note(answer(20), 9s) == [reply(2, :fetched, 20), write(20)]
-  expect station.hear_note(answer(10), 9s) == [write(10)]
+  expect served.hear_note(fetched(20), 9s) == [reply(2, :fetched, 20), write(20)]
+  expect station.hear_note(fetched(10), 9s) == [write(10)]
 
   status = Status { visit: 2, source: :fetched, counted: 20, receipt: receipt_for(20, at: here) }
   expect served.finish_write(truck, state_with(20), 10s) == [:reply(truck, status)]
 }
 
-test "an answer that's saved with no session raises its alarms once it's on the disk" {
+test "a fetched state that's saved with no session raises its alarms once it's on the disk" {
   var station = Station.new(here, 1, Policy { rules, wait_limit: 3s })
   station.hear_from(1, 0s)
-  station.give_turn(arrival(20), 0s)
+  station.lend_room(arrival(20), 0s)
   expect station.hear_note(:fetched(truck, watched_state(20)), 6s)
     == [:write(truck, watched_state(20))]
   expect station.finish_write(truck, watched_state(20), 7s) == [:raise(alarm)]
 }
 
 // The truck waits for the room again, and this is the source in the reply that it gets.
-fn Station.source_of_next_turn(edit self, upload: Upload) -> Source? {
+fn Station.source_of_next_session(edit self, upload: Upload) -> Source? {
   @hear_from(1, 7s)
   _ = @hear_upload(upload, 7s)
   [:reply(_, status), ..] = @hear_upload(upload, 10s) else return none
@@ -446,8 +446,8 @@ test "a takeover from the disk is fetched if a fetch gave way in that visit, pow
   if each(true, false) { station.lose_power(5s) }
 
   var later = copy station
-  expect station.source_of_next_turn(arrival(20)) == :fetched
-  expect later.source_of_next_turn(Upload { ..arrival(20), visit: 4 }) == :local
+  expect station.source_of_next_session(arrival(20)) == :fetched
+  expect later.source_of_next_session(Upload { ..arrival(20), visit: 4 }) == :local
 }
 
 test "a takeover from the disk needed no copy if the session that gave way didn't fetch" {
@@ -456,5 +456,5 @@ test "a takeover from the disk needed no copy if the session that gave way didn'
   if each(true, false) { _ = station.hear_note(prepare(20), 0s) }
   _ = station.hear_upload(arrival(20), 0s)
   for now in [0s, 3s] { station.hear_from(1, now) }
-  expect station.source_of_next_turn(arrival(20)) == :local
+  expect station.source_of_next_session(arrival(20)) == :local
 }

@@ -1,8 +1,8 @@
-// The trucks that a station has turned away for lack of room, and since when.
+// The trucks that a station has kept out for lack of room, and since when.
 import ./ids { TruckId }
 import ./messages { Upload, Visit }
 
-// A wait counts only during its visit, which ends when the truck leaves or turns to another trip.
+// A wait counts only during its visit, which ends when the truck leaves or uploads another trip.
 pub data Wait { visit: Visit, since: Duration }
 
 pub type Waits {

@@ -54,16 +54,16 @@ test "sessions give way in plenty of the random mines" {
   expect seeds.count(seed => waits_change_report(random_mine_with_waits(seed), seed)) >= 50
 }
 
-// Long enough to be turned away, wait, get a room, fetch, save and hear back.
+// Long enough to be kept out, wait, get a room, fetch, save and hear back.
 fn longest_round(plan: Scenario) -> Duration {
-  wait = plan.policy.wait_limit else panic("these trucks take turns")
+  wait = plan.policy.wait_limit else panic("a queue always has wait_seconds")
   round_trips = Duration.from_ms(2 * (plan.radio.delay_ms + plan.backhaul.delay_ms))
   wait + 2s + round_trips + plan.save_time
 }
 
-// A truck may need two turns to get its state onto the disk, one to learn where to resend from, and
-// one to resend. A fifth is for the readings that it took meanwhile.
-test "an alarm waits five rounds at most, however short the turns are" (seed: u32) {
+// A truck may need two sessions to get its state onto the disk, one to learn where to resend from,
+// and one to resend. A fifth is for the readings that it took meanwhile.
+test "an alarm waits five rounds at most, however short the sessions are" (seed: u32) {
   set_time_limit(120s)
   plan = random_queue(seed)
   logged = alarm_log.entries(checked_run(plan, seed))

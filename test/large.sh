@@ -1,6 +1,6 @@
 #!/bin/sh
-# Runs the built program, $PROGRAM, on a large mine with and without alarms and waits, on turns that
-# are too short for a fetch, and on a backlog of a million readings.
+# Runs the built program, $PROGRAM, on a large mine with and without alarms and waits, on sessions
+# that are too short for a fetch, and on a backlog of a million readings.
 set -eu
 
 # Expects the report's line of totals to have this many readings and metres.
@@ -53,12 +53,12 @@ for wait in 1 3600; do
   expect_totals waits.out 1800000 18000000
 done
 
-# 100 trucks park at a station with four rooms, where no turn is long enough for a fetch.
+# 100 trucks park at a station with four rooms, where no session is long enough for a fetch.
 trips=$(awk 'BEGIN {
   for (t = 0; t < 100; t++)
     printf "%s{\"truck\": \"T%d\", \"route\": [\"a\", \"b\"], \"start\": %d}", (t ? ", " : ""), t, t
 }')
-"$PROGRAM" - > short_turns.out <<JSON
+"$PROGRAM" - > short_sessions.out <<JSON
 {
   "stations": [{"name": "a", "memory": 100}, {"name": "b", "memory": 4}],
   "roads": [{"from": "a", "to": "b", "metres": 600}],
@@ -68,7 +68,7 @@ trips=$(awk 'BEGIN {
   "wait_seconds": 15
 }
 JSON
-expect_totals short_turns.out 7200 60000
+expect_totals short_sessions.out 7200 60000
 
 # The whole of a very slow trip is in one gap.
 "$PROGRAM" - > backlog.out <<'JSON'
