@@ -3,8 +3,9 @@
 import ./analysis { TripState }
 import ./history { History }
 import ./ids { TripId, TruckId }
-import ./messages { Preparation, Upload, Visit }
+import ./messages { Preparation, Source, Upload, Visit }
 import ./session { Session }
+import ./turns { Exit }
 
 // A session whose truck has been silent for this long gives up its room.
 const session_lifetime = 10s
@@ -33,6 +34,7 @@ pub type Memory {
   pub readonly prepared_count: Size = 0,
   pub readonly refused_count: Size = 0,
   pub readonly outcomes: Map<Outcome, Size> = Map(),
+  opened_count: Size = 0,  // How many sessions it has opened.
 
   // The trip and visit that each withdrawn copy came from. Only the report reads this.
   pub readonly withdrawn: List<(TripId, Visit)> = [],
@@ -93,23 +95,31 @@ spec fn Memory.kept_most_seen_of(self, before: Memory) -> Bool {
 }
 
 // Replaces any session that the truck has here. Returns false if there's no room.
-pub fn Memory.open_session(edit self, truck: TruckId, take session: Session) -> Bool {
+pub fn Memory.open_session(
+  edit self,
+  upload: Upload,
+  take state: TripState,
+  source: Source,
+  guesses: List<Exit>,
+  now: Duration,
+) -> Bool {
   // Only other trucks' sessions can keep a truck out. Copies can't.
-  claim result == ((old @sessions).has(truck) or old @sessions.size < @capacity)
-  claim result == @sessions.has(truck)
+  claim result == ((old @sessions).has(upload.truck) or old @sessions.size < @capacity)
+  claim result == @sessions.has(upload.truck)
   claim every other, _ in old @sessions { @sessions.has(other) }
 
   // It pushes out a copy only if it needs the room, and then just one, for the least seen turn.
-  spec needs_room = result and old @is_full() and not (old @sessions).has(truck)
+  spec needs_room = result and old @is_full() and not (old @sessions).has(upload.truck)
   claim @copies.size == old @copies.size - if needs_room { 1 } else { 0 }
   claim @kept_most_seen_of(old self)
 
-  if not @sessions.has(truck) and @is_full() {
+  if not @sessions.has(upload.truck) and @is_full() {
     weakest = @weakest_copy() else return false
     @end_copy(weakest, :evicted)
   }
 
-  @sessions[truck] = session
+  @sessions[upload.truck] = Session.new(@opened_count, upload, state, source, guesses, now)
+  @opened_count += 1
   @peak = max(@peak, @sessions.size + @copies.size)
   true
 }

@@ -9,7 +9,7 @@ fn arrival(truck: Int, discarded: Size = 10) -> Upload {
 }
 
 fn Memory.admit(edit self, truck: Int) -> Bool {
-  @open_session(TruckId(truck), Session.new(0, arrival(truck), state_with(10), :local, [], 0s))
+  @open_session(arrival(truck), state_with(10), :local, [], 0s)
 }
 
 fn Memory.copy_owners(self) -> List<Int> { @copies.keys().map(truck => Int(truck)).sorted() }

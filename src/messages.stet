@@ -31,8 +31,8 @@ pub spec fn Upload.is_true_to(self, history: History) -> Bool {
   every reading in @readings { history.has(reading) }
 }
 
-// Where a station got the state with which it took over. One from its own disk counts as fetched if
-// an earlier session of the same visit had to fetch, and gave way.
+// The report's row for a handover. It travels with a session and its replies, but no node acts on
+// it. `Session.had_to_fetch` is what says whether one session needed a fetch.
 pub table Source | label: Str {
   prepared       | "prepared copy"
   stale          | "fetched, stale copy"

@@ -5,9 +5,10 @@ import ./messages { Source, Upload, Visit }
 import ./turns { Exit }
 
 pub type Session {
-  pub readonly number: Size,  // A station numbers its sessions in the order that it opens them.
+  pub readonly number: Size,  // A station's sessions are numbered in the order that they open.
   pub readonly visit: Visit,
   pub readonly source: Source,
+  pub readonly had_to_fetch: Bool,  // It was behind when it opened.
   pub readonly state: TripState,
   pub readonly guesses: List<Exit>,  // Fixed, so that the same copies are kept up to date.
   pub readonly heard_at: Duration,
@@ -32,6 +33,7 @@ pub fn Session.new(
     number,
     visit: upload.visit,
     source,
+    had_to_fetch: state.count < discarded,
     state,
     guesses,
     heard_at: now,

@@ -123,7 +123,7 @@ pub type Simulation {
   claim every at, station in @stations { station.memory.capacity == @scenario.stations[at].memory }
 
   // And each makes a truck wait for as long as the scenario says.
-  claim every station in @stations { station.waits.limit == @scenario.policy.wait_limit }
+  claim every station in @stations { station.giving_way.wait_limit == @scenario.policy.wait_limit }
 
   // Every receipt that a truck holds, or that's on its way to one, is for a state that's on a disk.
   claim every vehicle in @vehicles {

@@ -3,14 +3,13 @@
 import ./alarms { Alarm, Rule }
 import ./analysis { TripState, alarms_are_right }
 import ./disk { Disk, Receipt }
+import ./giving_way { GivingWay, Wait }
 import ./history { History }
 import ./ids { StationId, TripId, TruckId }
 import ./memory { Memory }
 import ./messages { Note, Preparation, Source, Status, Turn, Upload, Visit }
 import ./outbox { Outbox }
-import ./session { Session }
 import ./turns { Exit, Turns }
-import ./waits { Wait, Waits }
 
 // One full upload has to be enough to start a save. Otherwise a backlog might never drain over a
 // radio so poor that each session expires first.
@@ -59,21 +58,11 @@ pub type Station {
   pub readonly disk: Disk,
   pub readonly turns: Turns = Turns.new(),
   pub readonly outbox: Outbox = Outbox.new(),
-  pub readonly waits: Waits,
+  pub readonly giving_way: GivingWay,
   policy: Policy,
-  opened_count: Size = 0,  // How many sessions it has opened.
   newest_visits: Map<TruckId, Visit> = Map(),
   counted_turns: Map<TruckId, Visit> = Map(),  // Each truck's latest, since notes may be repeated.
   expired_at: Duration = 0s,
-
-  // The trips whose next fetched state is to be saved. A session that gives way forgets what it
-  // fetched, and the next one may be too short to fetch it again. One that starts from the disk
-  // makes progress with a single upload.
-  owed_saves: Set<TripId> = Set(),
-
-  // The visits in which a session that had to fetch gave way. They only choose a handover's row in
-  // the report, so a power cut leaves them.
-  interrupted_fetches: Set<(TripId, Visit)> = Set(),
 }
   // Nothing that happens to a station, even a power cut, takes back what a receipt has promised.
   claim every method {
@@ -101,26 +90,26 @@ pub type Station {
   claim every method except [hear_answer] { identical(@outbox.answered, old @outbox.answered) }
 
   // Only an upload can begin a wait, and nothing changes how long one has to be.
-  claim every method { @waits.limit == old @waits.limit }
+  claim every method { @giving_way.wait_limit == old @giving_way.wait_limit }
   claim every method except [hear_upload, open_session, lose_power] {
-    identical(@waits, old @waits)
+    identical(@giving_way.waits, old @giving_way.waits)
   }
 
   // It forgets a save that it owes only when a fetched state comes, or the power is cut.
   claim every method except [hear_note, lose_power] {
-    every trip in old @owed_saves { @owed_saves.has(trip) }
+    every trip in old @giving_way.owed_saves { @giving_way.owed_saves.has(trip) }
   }
 
   // It never makes up a reading. The methods that are given readings have claims of their own.
-  claim every method except [hear_upload, feed_session, hear_note, finish_write] {
+  claim every method except [hear_upload, feed_session, hear_note, catch_up, finish_write] {
     every history: History {
       if (old self).is_true_to(history) { @is_true_to(history) }
     }
   }
 
 pub fn Station.new(id: StationId, capacity: Size, policy: Policy) -> Station {
-  waits = Waits.new(policy.wait_limit)
-  Station { id, memory: Memory.new(capacity), disk: Disk.new(id), waits, policy }
+  giving_way = GivingWay.new(policy.wait_limit)
+  Station { id, memory: Memory.new(capacity), disk: Disk.new(id), giving_way, policy }
 }
 
 pub spec fn Station.is_true_to(self, history: History) -> Bool {
@@ -156,13 +145,12 @@ pub fn Station.expire(edit self, now: Duration) {
 
 // It keeps only its disk, its turn counts, the control room's answers and what the report needs.
 pub fn Station.lose_power(edit self, now: Duration) {
-  claim @waits.by_truck.is_empty() and @owed_saves.is_empty()
+  claim @giving_way.waits.is_empty() and @giving_way.owed_saves.is_empty()
 
   @expire(now)
   @memory.lose_power()
   @outbox.lose_power(@disk)
-  @waits.lose_power()
-  @owed_saves.clear()
+  @giving_way.lose_power()
   @newest_visits.clear()
 }
 
@@ -176,8 +164,8 @@ fn Station.note_visit(edit self, truck: TruckId, visit: Visit) -> Bool {
 
 // It kept this truck out during this same visit, at least the limit ago.
 pub spec fn Station.has_kept_waiting(self, upload: Upload, now: Duration) -> Bool {
-  @waits.limit is some(limit)
-    and @waits.by_truck.get(upload.truck) is some(wait)
+  @giving_way.wait_limit is some(limit)
+    and @giving_way.waits.get(upload.truck) is some(wait)
     and wait.visit == upload.visit
     and now - wait.since >= limit
 }
@@ -199,13 +187,14 @@ pub fn Station.hear_upload(edit self, upload: Upload, now: Duration) -> List<Act
   claim every other, session in old @memory.sessions {
     if other != upload.truck and now - session.heard_at < 10s {
       @memory.sessions.has(other)
-        or ((old self).has_kept_waiting(upload, now) and @owed_saves.has(session.state.trip))
+        or ((old self).has_kept_waiting(upload, now)
+          and @giving_way.owed_saves.has(session.state.trip))
     }
   }
 
   // A wait is never backdated, and begins only when sessions keep its own truck out.
-  claim every waiter, wait in @waits.by_truck {
-    (old @waits.by_truck).get(waiter) == wait
+  claim every waiter, wait in @giving_way.waits {
+    (old @giving_way.waits).get(waiter) == wait
       or (waiter == upload.truck
         and wait == Wait { visit: upload.visit, since: now }
         and not @memory.sessions.has(waiter)
@@ -304,7 +293,8 @@ fn Station.open_session(edit self, upload: Upload, now: Duration) {
 
   claim every other, session in old @memory.sessions {
     @memory.sessions.has(other)
-      or ((old self).has_kept_waiting(upload, now) and @owed_saves.has(session.state.trip))
+      or ((old self).has_kept_waiting(upload, now)
+        and @giving_way.owed_saves.has(session.state.trip))
   }
 
   // A truck that has waited always gets a session, and getting one uses up its wait.
@@ -312,8 +302,8 @@ fn Station.open_session(edit self, upload: Upload, now: Duration) {
     @memory.sessions.has(upload.truck)
   }
 
-  claim if @waits.limit is not none {
-    @waits.by_truck.has(upload.truck) != @memory.sessions.has(upload.truck)
+  claim if @giving_way.wait_limit is not none {
+    @giving_way.waits.has(upload.truck) != @memory.sessions.has(upload.truck)
   }
 
   (state, source) = @starting_state(upload)
@@ -321,32 +311,24 @@ fn Station.open_session(edit self, upload: Upload, now: Duration) {
   // A trip that has ended only has to be drained, so it isn't worth preparing for.
   copies = if upload.final_count is none { @policy.copies } else { 0 }
   guesses = @turns.likeliest(upload.came_from, copies)
-  session = Session.new(@opened_count, upload, state, source, guesses, now)
-
-  if @waits.is_due(upload, now) and @memory.give_way_to(upload.truck) is some(ended) {
-    @owed_saves.add(ended.state.trip)
-    if ended.source is :fetched | :stale {
-      @interrupted_fetches.add((ended.state.trip, ended.visit))
-    }
-  }
-
-  has_room = @memory.open_session(upload.truck, session)
-  if has_room { @opened_count += 1 }
-  @waits.note(upload, has_room, now)
+  @giving_way.make_room(edit @memory, upload, now)
+  has_room = @memory.open_session(upload, state, source, guesses, now)
+  @giving_way.update_wait(upload, has_room, now)
 }
 
 // The state that's returned is behind the truck if it still has to be fetched.
 fn Station.starting_state(edit self, upload: Upload) -> (TripState, Source) {
+  found = @memory.take_copy(upload)
+  if found is :usable(state) { return (state, :prepared) }
+
   own = @disk.states.get(upload.trip) else TripState.new(upload.trip, @policy.rules)
-  match @memory.take_copy(upload) {
-    :usable(state) => (state, :prepared)
-    :stale | :nothing if own.count >= upload.discarded() => {
-      has_fetched = @interrupted_fetches.has((upload.trip, upload.visit))
-      (own, if has_fetched { :fetched } else { :local })
-    }
-    :stale => (own, :stale)
-    :nothing => (own, :fetched)
+  has_to_fetch = own.count < upload.discarded()
+  if has_to_fetch {
+    return (own, if found is :stale { :stale } else { :fetched })
   }
+
+  // This session needs no fetch, but its handover may have waited for one.
+  (own, if @giving_way.has_interrupted_fetch(upload) { :fetched } else { :local })
 }
 
 spec fn Station.has_counted(self, truck: TruckId, turn: Turn) -> Bool {
@@ -366,13 +348,13 @@ pub fn Station.hear_note(edit self, note: Note, now: Duration) -> List<Action> {
 
   // A fetched state whose trip is owed a save is written, whatever the truck's session is doing.
   // That settles just that one debt.
-  claim if note is :fetched(truck, state) and (old @owed_saves).has(state.trip) {
+  claim if note is :fetched(truck, state) and (old @giving_way.owed_saves).has(state.trip) {
     any action in result { identical(action, Action.write(truck, state)) }
   }
 
   claim every trip: TripId {
     is_settled = note is :fetched(_, state) and state.trip == trip
-    @owed_saves.has(trip) == ((old @owed_saves).has(trip) and not is_settled)
+    @giving_way.owed_saves.has(trip) == ((old @giving_way.owed_saves).has(trip) and not is_settled)
   }
 
   // A turn adds one to its own count, unless it or a later one of that truck's has been counted.
@@ -395,16 +377,9 @@ pub fn Station.hear_note(edit self, note: Note, now: Duration) -> List<Action> {
       [:tell(reply_to, :fetched(truck, state))]
     }
     :fetched(truck, state) => {
-      var writes = List<Action>()
-      if @owed_saves.has(state.trip) {
-        @owed_saves.swap_remove(state.trip)
-        writes.push(:write(truck, state))
-      }
-
-      edit session = @memory.session(truck) else return writes
-      if not session.catch_up(state) { return writes }
-      raised = raise_alarms(edit @outbox, state)
-      @serve(truck) + raised + writes
+      var actions = @catch_up(truck, state)
+      if @giving_way.take_owed_save(state.trip) { actions.push(:write(truck, state)) }
+      actions
     }
     :turned(truck, turn) => @see_off(truck, turn)
     :prepare(preparation) => {
@@ -416,6 +391,22 @@ pub fn Station.hear_note(edit self, note: Note, now: Duration) -> List<Action> {
       []
     }
   }
+}
+
+// Takes over with a fetched state, if that's what the truck's session is waiting for.
+fn Station.catch_up(edit self, truck: TruckId, state: TripState) -> List<Action> {
+  claim @confirms_only_saved(result)
+  claim @sends_new_alarms(old self, result)
+  claim every history: History {
+    if (old self).is_true_to(history) and state.is_true_to(history) {
+      @stays_true_to(history, result)
+    }
+  }
+
+  edit session = @memory.session(truck) else return []
+  if not session.catch_up(state) { return [] }
+  raised = raise_alarms(edit @outbox, state)
+  @serve(truck) + raised
 }
 
 // Frees the room of a truck that has left, learns from the way it went, and withdraws the wrong
