@@ -12,6 +12,7 @@ import ./ids { StationId, TripId, TruckId }
 import ./memory { copy_lifetime }
 import ./messages { Note, Source, Status, Upload, Visit }
 import ./network { Channel, Gaps }
+import ./power { Power }
 import ./scenario { Gap, Outage, Scenario, Trip }
 import ./station { Action, Station, raises }
 import ./truck { Truck }
@@ -20,12 +21,11 @@ type Event =
   | gap_begins(Gap)
   | gap_ends(Gap)
   | outage_begins(Outage)
-  | outage_ends(StationId)
   | tick(TruckId)
   | upload(StationId, Upload)
   | status(TruckId, Status)
   | note(StationId, Frozen<Note>)  // Held in place, a note would make every event larger.
-  | written(StationId, cuts_before: Size, TruckId, TripState)
+  | written(StationId, began_at: Duration, TruckId, TripState)
   | alarm(StationId, Alarm)   // From that station to the control room.
   | answer(StationId, Alarm)  // From the control room to that station.
   | alarm_timer(StationId, Alarm)
@@ -86,13 +86,6 @@ spec fn are_trips_of(ids: [TripId], truck: Int, trips: [Trip]) -> Bool {
   has_all and every id in ids {
     trips.get(Int(id)) is some(trip) and Int(trip.truck) == truck
   }
-}
-
-// Outages may overlap, so both their beginnings and their ends are counted.
-type Power {
-  cuts: Size = 0,
-  restorations: Size = 0,
-  back_at: Duration = 0s,  // When the last of those that have begun will end.
 }
 
 pub type Simulation {
@@ -213,19 +206,17 @@ pub fn Simulation.new(scenario: Scenario, seed: Int) -> Simulation {
     backhaul: Channel.new(scenario.backhaul, random.stream(seed, -2)),
     alarm_backhaul: Channel.new(scenario.backhaul, random.stream(seed, -3)),
     seed,
-    power: List.filled(scenario.stations.size, Power {}),
+    power: List.filled(scenario.stations.size, Power.new()),
     history: proof_only(History { rules: scenario.policy.rules }),
   }
 
+  // These are added first, so that they come before all else that happens in the same instant.
   for gap in scenario.gaps {
     simulation.agenda.add(gap.from, :gap_begins(gap))
     simulation.agenda.add(gap.until, :gap_ends(gap))
   }
 
-  for outage in scenario.outages {
-    simulation.agenda.add(outage.from, :outage_begins(outage))
-    simulation.agenda.add(outage.until, :outage_ends(outage.station))
-  }
+  for outage in scenario.outages { simulation.agenda.add(outage.from, :outage_begins(outage)) }
 
   for at in 0..simulation.vehicles.size {
     invariant every done in 0..at { simulation.looks_after(TruckId(done)) }
@@ -308,7 +299,6 @@ pub fn Simulation.step(edit self) -> Bool {
     :gap_begins(gap) => @gaps.begin(gap)
     :gap_ends(gap) => @gaps.end(gap)
     :outage_begins(outage) => @cut_power(outage)
-    :outage_ends(id) => @power[Int(id)].restorations += 1
     :tick(truck) => @tick(truck)
     :status(truck, status) => @deliver_status(truck, status)
     :upload(id, upload) => @deliver_upload(id, upload)
@@ -318,7 +308,7 @@ pub fn Simulation.step(edit self) -> Bool {
     :alarm_timer(id, alarm) => @repeat_alarm(id, alarm)
 
     // A write is lost if the power was cut while it was under way.
-    :written(id, cuts_before, truck, state) => if @power[Int(id)].cuts == cuts_before {
+    :written(id, began_at, truck, state) => if @power[Int(id)].has_been_on_since(began_at) {
       @finish_write(id, truck, state)
     }
   }
@@ -379,14 +369,12 @@ fn Simulation.start_due_trip(edit self, id: TruckId) {
 }
 
 fn Simulation.cut_power(edit self, outage: Outage) {
-  edit power = @power[Int(outage.station)]
-  power.cuts += 1
-  power.back_at = max(power.back_at, outage.until)
+  @power[Int(outage.station)].cut_until(outage.until)
   @stations[Int(outage.station)].lose_power(@agenda.now)
 }
 
 fn Simulation.has_power(self, station: StationId) -> Bool {
-  @power[Int(station)].cuts == @power[Int(station)].restorations
+  @power[Int(station)].is_on(@agenda.now)
 }
 
 // This is asked as a message is sent, so one that's under way may arrive after the truck has left.
@@ -465,7 +453,7 @@ fn Simulation.carry_out(edit self, id: StationId, actions: [Action]) {
         @agenda.add(delay, :note(to, Frozen.of(note)))
       }
       :write(truck, state) => {
-        @agenda.add(@scenario.save_time, :written(id, @power[Int(id)].cuts, truck, state))
+        @agenda.add(@scenario.save_time, :written(id, @agenda.now, truck, state))
       }
       :raise(alarm) => @send_alarm(id, alarm)
     }
