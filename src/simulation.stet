@@ -6,16 +6,15 @@ import ./analysis { Reading, TripState, alarms_are_right }
 import ./backlog { Backlog }
 import ./control_room { ControlRoom }
 import ./disk { Receipt }
-import ./drive { Drive }
 import ./history { History }
 import ./ids { StationId, TripId, TruckId }
 import ./memory { copy_lifetime }
-import ./messages { Note, Source, Status, Upload, Visit }
+import ./messages { Note, Status, Upload }
 import ./network { Channel, Gaps }
 import ./power { Power }
-import ./scenario { Gap, Outage, Scenario, Trip }
+import ./scenario { Gap, Outage, Scenario }
 import ./station { Action, Station, raises }
-import ./truck { Truck }
+import ./vehicle { Handover, Vehicle, are_trips_of, new_vehicles }
 
 type Event =
   | gap_begins(Gap)
@@ -37,54 +36,6 @@ spec fn Event.is_true_to(self, history: History) -> Bool {
     :written(_, _, _, state) => state.is_true_to(history)
     :alarm(_, alarm) => history.calls_for(alarm)
     else => true
-  }
-}
-
-// A truck has come near another station. The delay lasts until it hears that station take over.
-pub data Handover {
-  trip: TripId,
-  from: StationId,
-  from_visit: Visit,  // A route may pass a station more than once.
-  to: StationId,
-  at: Duration,
-  takeover: Takeover? = none,  // It stays none if the truck moves on first.
-}
-
-pub data Takeover { source: Source, delay: Duration }
-
-// The truck's computer, and all about the truck that the computer doesn't know.
-pub type Vehicle {
-  pub readonly truck: Truck,
-  trips_to_come: Deque<TripId> = Deque(),
-  drive: Drive? = none,
-  has_radio: Bool = true,
-  open_handover: Size? = none,  // An index into `handovers`.
-  itinerary: ProofOnly<List<TripId>>,
-}
-  // Each of its trips either has one backlog, or is still to come.
-  claim has_no_repeats(@itinerary)
-  claim @itinerary.size == @truck.backlogs.size + @trips_to_come.size
-  claim every at, backlog in @truck.backlogs { backlog.trip == @itinerary[at] }
-  claim @trips_to_come.items() == @itinerary[@truck.backlogs.size..]
-
-  // The truck records to the backlog of the trip that's being driven.
-  claim @truck.is_driving == (@drive is not none)
-  claim if @drive is some(drive) { @truck.backlogs.last()?.trip == drive.id }
-
-spec fn Vehicle.is_true_to(self, history: History) -> Bool {
-  @truck.is_true_to(history)
-    and every trip in @trips_to_come.items() { history.samples(trip).is_empty() }
-}
-
-spec fn Vehicle.is_finished(self) -> Bool { @truck.is_idle() and @trips_to_come.is_empty() }
-
-spec fn has_no_repeats(trips: [TripId]) -> Bool { trips.all_distinct(trip => trip) }
-
-// These are all of the trips that the scenario gives this truck, and no others.
-spec fn are_trips_of(ids: [TripId], truck: Int, trips: [Trip]) -> Bool {
-  has_all = every at, trip in trips { Int(trip.truck) != truck or ids.has(TripId(at)) }
-  has_all and every id in ids {
-    trips.get(Int(id)) is some(trip) and Int(trip.truck) == truck
   }
 }
 
@@ -227,35 +178,6 @@ pub fn Simulation.new(scenario: Scenario, seed: Int) -> Simulation {
   simulation
 }
 
-fn new_vehicles(scenario: Scenario) -> List<Vehicle> {
-  claim every trip in scenario.trips { 0 <= Int(trip.truck) < result.size }
-  claim every at, vehicle in result {
-    are_trips_of(vehicle.itinerary, at, scenario.trips) and vehicle.truck.backlogs.is_empty()
-  }
-
-  var trips_by_truck = List.filled(scenario.truck_names.size, List<TripId>())
-  for at, trip in scenario.trips {
-    invariant every done in scenario.trips[..at] { 0 <= Int(done.truck) < trips_by_truck.size }
-    invariant every truck, ids in trips_by_truck {
-      has_no_repeats(ids) and are_trips_of(ids, truck, scenario.trips[..at])
-    }
-
-    trips_by_truck[Int(trip.truck)].push(TripId(at))
-  }
-
-  List.filled_by(trips_by_truck.size, at => Vehicle.new(TruckId(at), trips_by_truck[at], scenario))
-}
-
-// A truck drives its trips in order of their start times.
-fn Vehicle.new(id: TruckId, trips: List<TripId>, scenario: Scenario) -> Vehicle {
-  proved require has_no_repeats(trips)
-  claim is_permutation(result.itinerary, trips) and result.truck.backlogs.is_empty()
-
-  in_order = trips.sorted_by(trip => scenario.trip(trip).start)
-  truck = Truck.new(id, scenario.trip(in_order[0]).legs[0].from)
-  Vehicle { truck, itinerary: proof_only(in_order), trips_to_come: Deque.of(in_order) }
-}
-
 // Runs until every trip is confirmed, every alarm is answered and the network is quiet.
 pub fn run(scenario: Scenario, seed: Int) -> Simulation {
   claim identical(result.scenario, scenario) and result.is_finished()
@@ -332,40 +254,13 @@ fn Simulation.tick(edit self, id: TruckId) {
 }
 
 fn Simulation.drive_on(edit self, id: TruckId) {
-  edit vehicle = @vehicles[Int(id)]
-  edit drive = vehicle.drive else return
-  step = drive.advance()
-  @history = proof_only(@history.including(drive.id, step.sample))
-  if step.near != vehicle.truck.station {
-    vehicle.open_handover = @handovers.size
-    @handovers.push(Handover {
-      trip: drive.id,
-      from: vehicle.truck.station,
-      from_visit: vehicle.truck.visit,
-      to: step.near,
-      at: @agenda.now,
-    })
-
-    vehicle.truck.come_near(step.near)
-  }
-
-  vehicle.has_radio = step.has_radio
-  vehicle.truck.record(step.sample, step.ends_trip)
-  if step.ends_trip { vehicle.drive = none }
+  (trip, sample) = @vehicles[Int(id)].drive_on(edit @handovers, @agenda.now) else return
+  @history = proof_only(@history.including(trip, sample))
 }
 
 fn Simulation.start_due_trip(edit self, id: TruckId) {
-  edit vehicle = @vehicles[Int(id)]
-  next = vehicle.trips_to_come.first() else return
-  trip = @scenario.trip(next)
-  if vehicle.drive is not none or trip.start > @agenda.now { return }
-
-  origin = trip.legs[0].from
-  if origin != vehicle.truck.station { vehicle.open_handover = none }
-  vehicle.truck.start_trip(next, origin)
-  vehicle.drive = Drive.new(next, trip, @seed)
-  vehicle.trips_to_come.pop_front()
-  @began_at[next] = @agenda.now
+  trip = @vehicles[Int(id)].start_due_trip(@scenario, @seed, @agenda.now) else return
+  @began_at[trip] = @agenda.now
 }
 
 fn Simulation.cut_power(edit self, outage: Outage) {
@@ -379,9 +274,7 @@ fn Simulation.has_power(self, station: StationId) -> Bool {
 
 // This is asked as a message is sent, so one that's under way may arrive after the truck has left.
 fn Simulation.in_contact(self, station: StationId, truck: TruckId) -> Bool {
-  vehicle = @vehicles[Int(truck)]
-  vehicle.truck.station == station
-    and vehicle.has_radio
+  @vehicles[Int(truck)].is_in_range_of(station)
     and @has_power(station)
     and not @gaps.separate(station, truck)
 }
@@ -389,20 +282,14 @@ fn Simulation.in_contact(self, station: StationId, truck: TruckId) -> Bool {
 fn Simulation.send_upload(edit self, id: TruckId) {
   station = @vehicles[Int(id)].truck.station
   if not @in_contact(station, id) { return }
-  upload = @vehicles[Int(id)].truck.upload()
+  upload = @vehicles[Int(id)].upload()
   for delay in @radio.send() { @agenda.add(delay, :upload(station, upload)) }
 }
 
 fn Simulation.deliver_status(edit self, id: TruckId, status: Status) {
   proved require is_honored(status.receipt, @stations)
 
-  edit vehicle = @vehicles[Int(id)]
-  if status.visit == vehicle.truck.visit and vehicle.open_handover.take() is some(at) {
-    edit handover = @handovers[at]
-    handover.takeover = Takeover { source: status.source, delay: @agenda.now - handover.at }
-  }
-
-  if vehicle.truck.hear(status) { @send_upload(id) }
+  if @vehicles[Int(id)].hear(status, edit @handovers, @agenda.now) { @send_upload(id) }
 }
 
 fn Simulation.deliver_upload(edit self, id: StationId, upload: Upload) {

@@ -2,11 +2,13 @@ import ./alarms { Rule }
 import ./audit { checked_run }
 import ./guesses
 import ./memory { Outcome }
+import ./messages { Source }
 import ./random_mine { random_mine, random_mine_with_waits, random_queue }
 import ./scenario
 import ./scenario_file { DeadZone, Link }
 import ./session { Session }
 import ./turns { Exit }
+import ./vehicle { Takeover }
 
 // A pit and a fork that leads to a crusher and a dump. At 36 km/h each road takes a minute, so a
 // trip that starts at 0 comes near the fork at 31 s, and near the next station at 91 s.
