@@ -1,4 +1,6 @@
-// Runs a scenario. It moves the trucks and carries the messages, and is all that the nodes share.
+// Runs a scenario, one event at a time. The simulation is all that the nodes share.
+part simulation/delivery, simulation/proofs
+
 import random
 import ./agenda { Agenda }
 import ./alarms { Alarm }
@@ -28,16 +30,6 @@ type Event =
   | alarm(StationId, Alarm)   // From that station to the control room.
   | answer(StationId, Alarm)  // From the control room to that station.
   | alarm_timer(StationId, Alarm)
-
-spec fn Event.is_true_to(self, history: History) -> Bool {
-  match self {
-    :upload(_, upload) => upload.is_true_to(history)
-    :note(_, note) => note.is_true_to(history)
-    :written(_, _, _, state) => state.is_true_to(history)
-    :alarm(_, alarm) => history.calls_for(alarm)
-    else => true
-  }
-}
 
 pub type Simulation {
   pub readonly scenario: Scenario,
@@ -112,33 +104,6 @@ pub type Simulation {
       if (old self).looks_after(TruckId(at)) { @looks_after(TruckId(at)) }
     }
   }
-
-// The truck has finished, or has a tick to come.
-spec fn Simulation.looks_after(self, id: TruckId) -> Bool {
-  (@vehicles.get(Int(id)) is some(vehicle) and vehicle.is_finished())
-    or any event in @agenda.events() { event is :tick(truck) and truck == id }
-}
-
-// If the alarm is waiting at this station, it has a timer to come.
-spec fn Simulation.will_repeat(self, id: StationId, alarm: Alarm) -> Bool {
-  not (@stations.get(Int(id)) is some(station) and station.outbox.waiting.has(alarm))
-    or any event in @agenda.events() {
-      event is :alarm_timer(owner, timed) and owner == id and timed == alarm
-    }
-}
-
-// By the mine's rules, the readings that have been taken call for this alarm.
-pub spec fn Simulation.calls_for(self, alarm: Alarm) -> Bool { @history.calls_for(alarm) }
-
-// Every trip has been driven, and all of its readings are confirmed.
-pub spec fn Simulation.is_finished(self) -> Bool {
-  every vehicle in @vehicles { vehicle.is_finished() }
-}
-
-spec fn is_honored(receipt: Receipt?, stations: [Station]) -> Bool {
-  held = receipt else return true
-  stations.get(Int(held.station)) is some(station) and station.disk.honors(held)
-}
 
 pub fn Simulation.new(scenario: Scenario, seed: Int) -> Simulation {
   claim identical(result.scenario, scenario)
@@ -272,111 +237,6 @@ fn Simulation.has_power(self, station: StationId) -> Bool {
   @power[Int(station)].is_on(@agenda.now)
 }
 
-// This is asked as a message is sent, so one that's under way may arrive after the truck has left.
-fn Simulation.in_contact(self, station: StationId, truck: TruckId) -> Bool {
-  @vehicles[Int(truck)].is_in_range_of(station)
-    and @has_power(station)
-    and not @gaps.separate(station, truck)
-}
-
-fn Simulation.send_upload(edit self, id: TruckId) {
-  station = @vehicles[Int(id)].truck.station
-  if not @in_contact(station, id) { return }
-  upload = @vehicles[Int(id)].upload()
-  for delay in @radio.send() { @agenda.add(delay, :upload(station, upload)) }
-}
-
-fn Simulation.deliver_status(edit self, id: TruckId, status: Status) {
-  proved require is_honored(status.receipt, @stations)
-
-  if @vehicles[Int(id)].hear(status, edit @handovers, @agenda.now) { @send_upload(id) }
-}
-
-fn Simulation.deliver_upload(edit self, id: StationId, upload: Upload) {
-  proved require upload.is_true_to(@history)
-
-  if not @has_power(id) { return }
-  actions = @stations[Int(id)].hear_upload(upload, @agenda.now)
-  @carry_out(id, actions)
-}
-
-fn Simulation.deliver_note(edit self, id: StationId, note: Note) {
-  proved require note.is_true_to(@history)
-
-  if not @has_power(id) { return }
-  actions = @stations[Int(id)].hear_note(note, @agenda.now)
-  @carry_out(id, actions)
-}
-
-fn Simulation.finish_write(edit self, id: StationId, truck: TruckId, state: TripState) {
-  proved require state.is_true_to(@history)
-
-  actions = @stations[Int(id)].finish_write(truck, state, @agenda.now)
-  @carry_out(id, actions)
-}
-
-fn Simulation.carry_out(edit self, id: StationId, actions: [Action]) {
-  proved require every action in actions { is_honored(action.receipt(), @stations) }
-  proved require every action in actions { action.is_true_to(@history) }
-  claim every alarm: Alarm {
-    if raises(actions, alarm) { @will_repeat(id, alarm) }
-  }
-
-  for action in actions {
-    invariant every other: StationId, alarm: Alarm {
-      if (old self).will_repeat(other, alarm) { @will_repeat(other, alarm) }
-    }
-
-    // The prover can find this by itself, but only slowly.
-    invariant every truck: TruckId {
-      if (old self).looks_after(truck) { @looks_after(truck) }
-    }
-
-    match action {
-      :reply(truck, status) => if @in_contact(id, truck) {
-        for delay in @radio.send() { @agenda.add(delay, :status(truck, status)) }
-      }
-      :tell(to, note) => for delay in @backhaul.send() {
-        @agenda.add(delay, :note(to, Frozen.of(note)))
-      }
-      :write(truck, state) => {
-        @agenda.add(@scenario.save_time, :written(id, @agenda.now, truck, state))
-      }
-      :raise(alarm) => @send_alarm(id, alarm)
-    }
-  }
-}
-
-fn Simulation.send_alarm(edit self, id: StationId, alarm: Alarm) {
-  proved require @history.calls_for(alarm)
-  claim @will_repeat(id, alarm)
-  claim every truck: TruckId {
-    if (old self).looks_after(truck) { @looks_after(truck) }
-  }
-
-  for delay in @alarm_backhaul.send() { @agenda.add(delay, :alarm(id, alarm)) }
-  @agenda.add(1s, :alarm_timer(id, alarm))
-}
-
-// A station with no power sends nothing, and takes up its saved alarms as soon as it's back.
-fn Simulation.repeat_alarm(edit self, id: StationId, alarm: Alarm) {
-  claim @will_repeat(id, alarm)
-
-  if not @stations[Int(id)].outbox.waiting.has(alarm) { return }
-  if @has_power(id) {
-    @send_alarm(id, alarm)
-  } else {
-    @agenda.add(@power[Int(id)].back_at - @agenda.now, :alarm_timer(id, alarm))
-  }
-}
-
-fn Simulation.deliver_alarm(edit self, from: StationId, alarm: Alarm) {
-  proved require @history.calls_for(alarm)
-
-  @control_room.hear(alarm, from, @agenda.now)
-  for delay in @alarm_backhaul.send() { @agenda.add(delay, :answer(from, alarm)) }
-}
-
 // Returns each trip's state, in the scenario's order, from the disk that its last receipt names.
 pub fn Simulation.saved_trips(self) -> List<TripState> {
   proved require @is_finished()
@@ -416,54 +276,4 @@ fn Simulation.saved_state(self, backlog: Backlog) -> TripState {
 
   receipt = backlog.receipt else panic("a run ends only when every trip is confirmed")
   @stations[Int(receipt.station)].disk.states[receipt.trip]
-}
-
-// At any moment, each reading that was ever taken is still on a truck, or is counted in the state
-// on the disk that the truck's receipt names.
-pub proof fn no_reading_is_lost(mine: Simulation, reading: Reading) {
-  require mine.history.has(reading)
-  claim any vehicle in mine.vehicles {
-    any backlog in vehicle.truck.backlogs {
-      backlog.keeps(reading)
-        or (backlog.receipt is some(receipt)
-          and mine.stations.get(Int(receipt.station)) is some(station)
-          and station.disk.states.get(reading.trip) is some(saved)
-          and saved.includes(reading))
-    }
-  }
-
-  owner = mine.vehicles[Int(mine.scenario.trips[Int(reading.trip)].truck)]
-  prove owner.itinerary.has(reading.trip)
-  prove any backlog in owner.truck.backlogs { backlog.trip == reading.trip }
-}
-
-// At any moment, each alarm that's due has reached the control room, or is waiting at a station
-// that has saved it, or else its truck still has the reading that will raise it.
-pub proof fn no_alarm_is_lost(mine: Simulation, alarm: Alarm) {
-  require mine.calls_for(alarm)
-  claim mine.control_room.heard.has(alarm)
-    or (any station in mine.stations {
-      station.disk.has_alarm(alarm) and station.outbox.waiting.has(alarm)
-    })
-    or any vehicle in mine.vehicles {
-      any backlog in vehicle.truck.backlogs {
-        backlog.trip == alarm.trip
-          and backlog.discarded <= alarm.number < backlog.readings_taken().size
-      }
-    }
-
-  samples = mine.history.samples(alarm.trip)
-  no_reading_is_lost(mine, Reading {
-    trip: alarm.trip,
-    number: alarm.number,
-    sample: samples[alarm.number],
-  })
-
-  prove every station in mine.stations {
-    if station.disk.states.get(alarm.trip) is some(saved) and alarm.number < saved.count {
-      station.disk.has_alarm(alarm)
-    }
-  } by {
-    if station.disk.states.get(alarm.trip) is some(saved) { alarms_are_right(saved, mine.history) }
-  }
 }
