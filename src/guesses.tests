@@ -1,44 +1,14 @@
 // Which row of the printed report a copy goes in, when its truck goes on without it.
-import json
 import random
 import ./audit { checked_run }
 import ./guess_model { PlainGuesses, plain_guesses }
 import ./ids { StationId }
+import ./mines { gap, mine, trip }
 import ./random_mine { random_mine }
 import ./report
 import ./scenario { Gap, Scenario, Trip }
-import ./scenario_file { GapEntry, Link, MineFile, Name, RoadEntry, StationEntry, TripEntry }
+import ./scenario_file { GapEntry }
 import ./simulation { Simulation }
-
-fn trip(truck: Name, start: Int, route: Str) -> TripEntry {
-  TripEntry { truck, start, route: route.words().map(name => Name(name)), load_tonnes: 200 }
-}
-
-fn gap(station: Name, from: Int, until: Int) -> GapEntry { GapEntry { station, from, until } }
-
-// A mine with just the stations and roads that these trips need. Each road takes 72 seconds.
-fn mine(trips: List<TripEntry>, gaps: List<GapEntry> = []) -> Scenario {
-  var names = List<Name>(), roads = List<RoadEntry>()
-  for one in trips {
-    for at, to in one.route {
-      names.push_unique(to)
-      from = one.route.get(at - 1) else continue
-      road = RoadEntry { from: min(from, to), to: max(from, to), metres: 600 }
-      roads.push_unique(road)
-    }
-  }
-
-  file = MineFile {
-    stations: names.map(name => StationEntry { name }),
-    roads,
-    trips,
-    gaps,
-    radio: Link { delay_ms: 10, jitter_ms: 0 },
-    backhaul: Link { delay_ms: 200, jitter_ms: 0 },
-  }
-
-  scenario.parse(json.encode(file)) catch e { panic("{e.message}") }
-}
 
 fn preparations_of(run: Simulation) -> Text {
   rest = report.summary(run).cut_text("Preparations\n").1 else panic("it's always printed")
@@ -53,7 +23,7 @@ fn rows(plan: Scenario) -> Text {
 
 test "on a road with no fork, a copy that's passed in a gap isn't a wrong guess" {
   route = "pit ramp crusher"
-  trips = [trip("T1", 0, route), trip("T2", 200, route), trip("T3", 400, route)]
+  trips = [trip(route), trip(route, 200, "T2"), trip(route, 400, "T3")]
   expect preparations_of(checked_run(mine(trips, [gap("ramp", 200, 600)]))).lines() == [
     "  prepared             2",
     "  used                 0",
@@ -69,9 +39,9 @@ test "on a road with no fork, a copy that's passed in a gap isn't a wrong guess"
 
 test "at a fork, the copy on the road that was taken is passed, and the other is wrong" {
   trips = [
-    trip("T1", 0, "pit fork crusher park"),
-    trip("T2", 300, "pit fork dump"),
-    trip("T3", 600, "pit fork crusher park"),
+    trip("pit fork crusher park"),
+    trip("pit fork dump", 300, "T2"),
+    trip("pit fork crusher park", 600, "T3"),
   ]
   expect rows(mine(trips, [gap("crusher", 600, 900)]))
     == "prepared 5, used 2, wasted 3, wrong guess 1, passed unused 1, expired 1"
@@ -79,28 +49,24 @@ test "at a fork, the copy on the road that was taken is passed, and the other is
 
 test "a guess is right even if no station hears of the turn" {
   (out, back) = ("pit ramp bend crusher", "crusher bend ramp pit")
-  trips = [trip("T1", 0, out), trip("T1", 250, back), trip("T2", 600, out), trip("T2", 850, back)]
+  trips = [trip(out), trip(back, 250), trip(out, 600, "T2"), trip(back, 850, "T2")]
   expect rows(mine(trips, [gap("ramp", 600, 840), gap("bend", 600, 840)]))
     == "prepared 4, used 3, wasted 1, passed unused 1"
 }
 
 test "a guess is wrong if the trip ends at the sender, even if the next trip goes that way" {
-  trips = [
-    trip("T1", 0, "pit ramp crusher"),
-    trip("T2", 200, "pit ramp"),
-    trip("T2", 272, "ramp crusher"),
-  ]
+  trips = [trip("pit ramp crusher"), trip("pit ramp", 200, "T2"), trip("ramp crusher", 260, "T2")]
   expect rows(mine(trips)) == "prepared 2, used 1, wasted 1, wrong guess 1"
 }
 
 test "a guess is wrong if the truck gets there only by way of another station" {
-  trips = [trip("T1", 0, "pit ramp crusher"), trip("T2", 200, "pit bypass ramp crusher")]
+  trips = [trip("pit ramp crusher"), trip("pit bypass ramp crusher", 200, "T2")]
   expect rows(mine(trips, [gap("bypass", 200, 500), gap("ramp", 200, 500)]))
     == "prepared 1, wasted 1, wrong guess 1"
 }
 
 test "a right guess that expires is counted as expired" {
-  trips = [trip("T1", 0, "pit ramp crusher"), trip("T2", 200, "pit ramp crusher")]
+  trips = [trip("pit ramp crusher"), trip("pit ramp crusher", 200, "T2")]
   expect rows(mine(trips, [GapEntry { truck: "T2", from: 230, until: 1000 }]))
     == "prepared 1, wasted 1, expired 1"
 }
@@ -108,18 +74,14 @@ test "a right guess that expires is counted as expired" {
 test "a wrong guess isn't withdrawn if the next trip begins at once, at another station" {
   // The second trip ends at the fork at 400 s.
   (start, row) = each((400, "expired 1"), (401, "wrong guess 1"))
-  trips = [
-    trip("T1", 0, "pit fork dump"),
-    trip("T2", 328, "pit fork"),
-    trip("T2", start, "crusher yard"),
-  ]
+  trips = [trip("pit fork dump"), trip("pit fork", 340, "T2"), trip("crusher yard", start, "T2")]
   expect rows(mine(trips)) == "prepared 2, used 1, wasted 1, {row}"
 }
 
 test "a route that passes the sender twice has each copy judged by its own pass" {
   route = each("pit fork dump fork crusher park", "pit fork crusher fork dump")
   lessons = ["pit fork crusher", "dump fork crusher", "crusher fork crusher"]
-  trips = List.filled_by(3, at => trip("T1", at * 200, lessons[at])) + [trip("T2", 600, route)]
+  trips = List.filled_by(3, at => trip(lessons[at], at * 200)) + [trip(route, 600, "T2")]
 
   // The fork sends the crusher a copy on both passes, and the truck goes that way on one of them.
   expect rows(mine(trips, [gap("crusher", 600, 1000)]))
@@ -127,7 +89,7 @@ test "a route that passes the sender twice has each copy judged by its own pass"
 }
 
 test "a right guess that's still held when the truck comes on a later trip was passed unused" {
-  trips = [trip("T1", 0, "pit ramp"), trip("T2", 200, "pit ramp"), trip("T2", 272, "dump ramp")]
+  trips = [trip("pit ramp"), trip("pit ramp", 200, "T2"), trip("dump ramp", 260, "T2")]
   expect rows(mine(trips, [gap("ramp", 200, 280)])) == "prepared 1, wasted 1, passed unused 1"
 }
 

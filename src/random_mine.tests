@@ -1,7 +1,7 @@
 // Small, crowded mines, with faults that range from none to the worst that a file may ask for.
-import json
 import random { Rng }
 import ./alarms { Limit, Rule }
+import ./mines { parsed }
 import ./scenario { Scenario }
 import ./scenario_file {
   AlarmEntry, DeadZone, GapEntry, Link, MineFile, Name, OutageEntry, ReadingEntry, RoadEntry,
@@ -25,7 +25,7 @@ fn pick<T: Copy>(edit rng: Rng, choices: [T]) -> T { choices[rng.below(choices.s
 pub fn random_mine(seed: Int) -> Scenario {
   var rng = random.new(seed)
   trips = List.filled_by(rng.between(1, 12), _ => random_trip(edit rng))
-  file = MineFile {
+  parsed(MineFile {
     stations: names.map(name => StationEntry { name, memory: rng.between(1, 3) }),
     roads: road_ends.map(((from, to)) => random_road(edit rng, from, to)),
     trips,
@@ -36,9 +36,7 @@ pub fn random_mine(seed: Int) -> Scenario {
     copies: rng.below(4),
     save_every: pick(edit rng, [1, 3, 10, 60]),
     save_ms: pick(edit rng, [0, 50, 50, 3000, 60_000]),
-  }
-
-  scenario.parse(json.encode(file)) catch e { panic("{e.message}") }
+  })
 }
 
 fn random_road(edit rng: Rng, from: Text, to: Text) -> RoadEntry {
@@ -139,7 +137,7 @@ pub fn random_queue(seed: Int) -> Scenario {
     readings: [ReadingEntry { from: rng.between(1, seconds), celsius: 200 }],
   })
 
-  file = MineFile {
+  parsed(MineFile {
     stations: [
       StationEntry { name: "a", memory: pick(edit rng, [1, 12, 12]) },
       StationEntry { name: "b", memory: rng.between(1, 3) },
@@ -152,7 +150,5 @@ pub fn random_queue(seed: Int) -> Scenario {
     save_ms: pick(edit rng, [0, 50, 3000]),
     alarms: [AlarmEntry { name: "hot", celsius_at_least: 200 }],
     wait_seconds: pick(edit rng, [1, 2, 5, 15]),
-  }
-
-  scenario.parse(json.encode(file)) catch e { panic("{e.message}") }
+  })
 }

@@ -3,35 +3,12 @@ import ./audit { checked_run }
 import ./guesses
 import ./memory { Outcome }
 import ./messages { Source }
+import ./mines { far_apart, gap, mine, outage, trip }
 import ./random_mine { random_mine, random_mine_with_waits, random_queue }
-import ./scenario
-import ./scenario_file { DeadZone, Link }
+import ./scenario_file { DeadZone, GapEntry, Link, OutageEntry }
 import ./session { Session }
 import ./turns { Exit }
 import ./vehicle { Takeover }
-
-// A pit and a fork that leads to a crusher and a dump. At 36 km/h each road takes a minute, so a
-// trip that starts at 0 comes near the fork at 31 s, and near the next station at 91 s.
-fn mine(trips: [Text], more: Str = "") -> Scenario {
-  layout = `
-    "stations": [{"name": "pit"}, {"name": "fork"}, {"name": "crusher"}, {"name": "dump"}],
-    "roads": [
-      {"from": "pit", "to": "fork", "metres": 600},
-      {"from": "fork", "to": "crusher", "metres": 600},
-      {"from": "fork", "to": "dump", "metres": 600}
-    ],
-    "radio": {"delay_ms": 10, "jitter_ms": 0},
-    "backhaul": {"delay_ms": 200, "jitter_ms": 0}
-    `
-  scenario.parse("\{{layout}, \"trips\": [{trips.join(", ")}] {more}}") catch e {
-    panic("{e.message}")
-  }
-}
-
-fn trip(route: Str, start: Int = 0, truck: Str = "T1") -> Text {
-  stops = route.words().map(name => "\"{name}\"").join(", ")
-  "\{\"truck\": \"{truck}\", \"route\": [{stops}], \"start\": {start}, \"speed_kmh\": 36, \"load_tonnes\": 200}"
-}
 
 fn Simulation.takeovers(self) -> List<Takeover?> { @handovers.map(handover => handover.takeover) }
 
@@ -45,13 +22,13 @@ test "a trip's state follows the truck from station to station" {
 }
 
 test "a truck that passes a station in a gap catches up at the next one" {
-  gap = `, "gaps": [{"station": "fork", "from": 0, "until": 1000}]`
-  expect checked_run(mine([trip("pit fork crusher")], gap)).takeovers() == [none, fetched]
+  gaps = [gap("fork", 0, 1000)]
+  expect checked_run(mine([trip("pit fork crusher")], gaps)).takeovers() == [none, fetched]
 }
 
 test "a gap at a handover counts toward its delay" {
-  gap = `, "gaps": [{"truck": "T1", "from": 25, "until": 36}]`
-  expect checked_run(mine([trip("pit fork")], gap)).takeovers()[0]?.delay == 5420ms
+  gaps = [GapEntry { truck: "T1", from: 25, until: 36 }]
+  expect checked_run(mine([trip("pit fork")], gaps)).takeovers()[0]?.delay == 5420ms
 }
 
 // The truck has no radio from 26 s until 36 s, which spans its handover to the fork.
@@ -80,17 +57,11 @@ fn silent_seconds(plan: Scenario) -> List<Int> {
 
 test "nothing is sent either way in a dead zone, a gap or an outage, and only then" {
   trips = [trip("pit fork")]
-  outages = `
-    , "outages": [
-      {"station": "pit", "from": 26, "until": 50},
-      {"station": "fork", "from": 10, "until": 33},
-      {"station": "fork", "from": 20, "until": 36}
-    ]
-    `
+  outages = [outage("pit", 26, 50), outage("fork", 10, 33), outage("fork", 20, 36)]
   var plan = each(
     mine_with_dead_zone(),
-    mine(trips, `, "gaps": [{"from": 26, "until": 36}]`),
-    mine(trips, outages),
+    mine(trips, [GapEntry { from: 26, until: 36 }]),
+    mine(trips, outages: outages),
   )
 
   // On so slow a radio, uploads still arrive after the silence has begun, and must get no reply.
@@ -101,7 +72,7 @@ test "nothing is sent either way in a dead zone, a gap or an outage, and only th
 
 test "a station can't confirm a save to a truck that has moved on" {
   // The pit's first save ends at 34 s, and none of the fork's does before 55 s.
-  var simulation = Simulation.new(mine([trip("pit fork")], `, "save_ms": 24000`), seed: 1)
+  var simulation = Simulation.new(mine([trip("pit fork")], save_ms: 24_000), seed: 1)
   while simulation.agenda.now < 50s { expect simulation.step() }
   expect simulation.stations[0].disk.receipt(TripId(0))?.count == 20
   expect simulation.vehicles[0].truck.backlogs[0].discarded == 0
@@ -111,9 +82,9 @@ test "a station can't confirm a save to a truck that has moved on" {
 }
 
 test "readings stay with their own trips when a gap spans the end of one and the start of the next" {
-  gap = `, "gaps": [{"from": 100, "until": 400}]`
+  gaps = [GapEntry { from: 100, until: 400 }]
   trips = [trip("pit fork crusher"), trip("crusher fork pit"), trip("pit fork dump fork")]
-  _ = checked_run(mine(trips, gap))
+  _ = checked_run(mine(trips, gaps))
 }
 
 test "a truck drives its trips by start time, one at a time, wherever they begin" {
@@ -126,11 +97,6 @@ test "a mine with no trips has nothing to do" { expect checked_run(mine([])).han
 
 // A prepared copy needs only the round trip by radio.
 const prepared: Takeover? = Takeover { source: :prepared, delay: 20ms }
-
-// One truck takes these routes, far apart in time.
-fn far_apart(routes: [Str]) -> List<Text> {
-  List.filled_by(routes.size, at => trip(routes[at], at * 1000))
-}
 
 fn Simulation.outcomes(self, outcome: Outcome) -> List<Int> {
   @stations.map(station => station.memory.count_of(outcome))
@@ -146,7 +112,7 @@ test "with one copy, a truck on the rarer turn fetches, and the wrong guess is w
   routes = [
     "pit fork dump", "pit fork crusher", "pit fork crusher", "pit fork crusher", "pit fork dump",
   ]
-  simulation = checked_run(mine(far_apart(routes), `, "copies": 1`))
+  simulation = checked_run(mine(far_apart(routes), copies: 1))
   expect simulation.takeovers()[6..] == [prepared, prepared, prepared, fetched]
   expect simulation.outcomes(:withdrawn) == [0, 0, 1, 2]
   expect guesses.judge(simulation).wrong == 3
@@ -178,71 +144,71 @@ test "a trip that stops short withdraws its copies" {
 }
 
 test "a copy that the truck never reaches by radio expires" {
-  gap = `, "gaps": [{"station": "crusher", "from": 1000, "until": 2000}]`
-  simulation = checked_run(mine(far_apart(["pit fork crusher", "pit fork crusher"]), gap))
+  gaps = [gap("crusher", 1000, 2000)]
+  simulation = checked_run(mine(far_apart(["pit fork crusher", "pit fork crusher"]), gaps))
   expect simulation.outcomes(:expired) == [0, 0, 1, 0]
 }
 
 test "a power cut at any second, of any station on the route, loses no reading" {
   station = each("pit", "fork", "crusher")
   from = 1000 + each(0..125)
-  outage = "\{\"station\": \"{station}\", \"from\": {from}, \"until\": {from + 1}}"
+  outages = [outage(station, from, from + 1)]
 
   // Slow saves make sure that some cuts come in the middle of one.
-  more = ", \"save_ms\": 2500, \"outages\": [{outage}]"
-  _ = checked_run(mine(far_apart(["pit fork crusher", "pit fork crusher"]), more))
+  trips = far_apart(["pit fork crusher", "pit fork crusher"])
+  _ = checked_run(mine(trips, outages: outages, save_ms: 2500))
 }
 
 test "a save that's cut short never reaches the disk" {
-  more = `, "save_ms": 5000, "outages": [{"station": "pit", "from": 22, "until": 23}]`
-  gap = `, "gaps": [{"station": "pit", "from": 22, "until": 99}]`
-  simulation = checked_run(mine([trip("pit fork")], more + gap))
+  outages = [outage("pit", 22, 23)]
+  gaps = [gap("pit", 22, 99)]
+  simulation = checked_run(mine([trip("pit fork")], gaps, outages, save_ms: 5000))
   expect simulation.stations[0].disk.receipt(TripId(0))?.count == 10
 }
 
 test "a truck waits for the station that has its saved state to come back" {
-  outage = `, "outages": [{"station": "pit", "from": 30, "until": 500}]`
-  simulation = checked_run(mine([trip("pit fork crusher")], outage))
+  outages = [outage("pit", 30, 500)]
+  simulation = checked_run(mine([trip("pit fork crusher")], outages: outages))
   expect simulation.takeovers() == [none, Takeover { source: :fetched, delay: 409420ms }]
 }
 
 test "a prepared copy carries the trip past an outage of the station behind" {
-  outage = `, "outages": [{"station": "pit", "from": 1030, "until": 5000}]`
-  simulation = checked_run(mine(far_apart(["pit fork", "pit fork"]), outage))
+  outages = [outage("pit", 1030, 5000)]
+  simulation = checked_run(mine(far_apart(["pit fork", "pit fork"]), outages: outages))
   expect simulation.takeovers()[1] == prepared
 }
 
 test "a copy that's lost with the power is reported" {
-  outage = `, "outages": [{"station": "fork", "from": 1025, "until": 1026}]`
-  simulation = checked_run(mine(far_apart(["pit fork", "pit fork"]), outage))
+  outages = [outage("fork", 1025, 1026)]
+  simulation = checked_run(mine(far_apart(["pit fork", "pit fork"]), outages: outages))
   expect simulation.outcomes(:lost_power) == [0, 1, 0, 0]
 }
 
 test "a copy that expired at a quiet station isn't blamed on a later outage" {
-  gap = `, "gaps": [{"station": "fork", "from": 1000, "until": 3000}]`
-  outage = `, "outages": [{"station": "fork", "from": 2000, "until": 2001}]`
-  simulation = checked_run(mine(far_apart(["pit fork", "pit fork"]), gap + outage))
+  gaps = [gap("fork", 1000, 3000)]
+  outages = [outage("fork", 2000, 2001)]
+  simulation = checked_run(mine(far_apart(["pit fork", "pit fork"]), gaps, outages))
   expect simulation.outcomes(:expired) == [0, 1, 0, 0]
 }
 
 test "a save that ends after its session doesn't prolong the session's copies" {
   // The pit last hears the truck at 1030 s, and its saves end from 1070 s on. So its only copy is
   // the one from 1000 s, which has expired when the radio comes back.
-  more = `, "save_ms": 60000, "gaps": [{"station": "fork", "from": 1000, "until": 1650}]`
-  simulation = checked_run(mine(far_apart(["pit fork", "pit fork"]), more))
+  gaps = [gap("fork", 1000, 1650)]
+  simulation = checked_run(mine(far_apart(["pit fork", "pit fork"]), gaps, save_ms: 60_000))
   expect simulation.outcomes(:expired) == [0, 1, 0, 0]
 }
 
 test "a station with no power doesn't hear an upload that was already under way" {
-  outage = `, "outages": [{"station": "pit", "from": 1, "until": 99}]`
-  var plan = mine([trip("pit fork")], outage)
+  outages = [outage("pit", 1, 99)]
+  var plan = mine([trip("pit fork")], outages: outages)
   plan.radio.delay_ms = 2000
   expect checked_run(plan).stations[0].memory.peak == 0
 }
 
 test "a handover is missed if the truck is moved elsewhere before it's heard" {
-  gap = `, "gaps": [{"station": "fork", "from": 0, "until": 70}]`
-  simulation = checked_run(mine([trip("pit fork"), trip("dump fork")], gap))
+  gaps = [gap("fork", 0, 70)]
+  simulation = checked_run(mine([trip("pit fork"), trip("dump fork")], gaps))
   expect simulation.takeovers() == [none, fetched]
 }
 
@@ -255,8 +221,9 @@ test "a late reply from the station behind doesn't end a handover's delay" {
 test "a receipt that's still under way at a handover doesn't undo the takeover" {
   // The pit confirms 30 readings at 1030.8 s, and then loses power. The truck comes near the fork
   // at 1031 s, before it hears that, and the fork takes over with a copy of the first 20.
-  more = `, "save_ms": 400, "outages": [{"station": "pit", "from": 1031, "until": 5000}]`
-  var plan = mine(far_apart(["pit fork crusher", "pit fork crusher"]), more)
+  outages = [outage("pit", 1031, 5000)]
+  trips = far_apart(["pit fork crusher", "pit fork crusher"])
+  var plan = mine(trips, outages: outages, save_ms: 400)
   plan.radio.delay_ms = 400
   plan.backhaul.delay_ms = 1000
 
@@ -378,8 +345,8 @@ test "random mines reach every way to take over, and every way for a copy to end
 }
 
 // Every reading meets this rule, so the alarm is due at this second of the trip.
-fn mine_with_alarm(route: Str, second: Int, more: Str = "") -> Scenario {
-  var plan = mine([trip(route)], more)
+fn mine_with_alarm(route: Str, second: Int, outages: List<OutageEntry> = []) -> Scenario {
+  var plan = mine([trip(route)], outages: outages)
   plan.alarm_names = ["warm"]
   plan.policy.rules = [Rule { limit: :celsius_at_least(0), seconds: second }]
   plan
@@ -414,21 +381,15 @@ test "an alarm is sent each second until it's answered, even after the truck has
 }
 
 test "a saved alarm waits out overlapping outages, in which its answer is lost" {
-  outages = `
-    , "outages": [
-      {"station": "fork", "from": 61, "until": 500},
-      {"station": "fork", "from": 61, "until": 70},
-      {"station": "fork", "from": 500, "until": 600}
-    ]
-    `
+  outages = [outage("fork", 61, 500), outage("fork", 61, 70), outage("fork", 500, 600)]
   var plan = mine_with_alarm("pit fork", second: 60, outages)
   plan.backhaul.delay_ms = 700
   expect alarm_times(plan, station: 1) == [60010ms, 600s, 601s]
 }
 
 test "an unsaved alarm that's raised again after a short outage has just one timer" {
-  outage = `, "outages": [{"station": "pit", "from": 6, "until": 7}]`
-  var plan = mine_with_alarm("pit fork", second: 5, outage)
+  outages = [outage("pit", 6, 7)]
+  var plan = mine_with_alarm("pit fork", second: 5, outages: outages)
   plan.backhaul.delay_ms = 2200
 
   // The truck learns at 7 s that the pit has forgotten its readings, and resends them at 8 s.
@@ -438,8 +399,8 @@ test "an unsaved alarm that's raised again after a short outage has just one tim
 test "a power cut at any second loses no alarm, even one that's due with the last reading" {
   station = each("pit", "fork")
   from = each(20..65)
-  outage = "\{\"station\": \"{station}\", \"from\": {from}, \"until\": {from + 30}}"
-  var plan = mine_with_alarm("pit fork", each(25, 60), ", \"outages\": [{outage}]")
+  outages = [outage(station, from, from + 30)]
+  var plan = mine_with_alarm("pit fork", each(25, 60), outages)
   plan.backhaul.loss_percent = 90
   expect checked_run(plan).control_room.heard.size == 1
 }
@@ -447,7 +408,7 @@ test "a power cut at any second loses no alarm, even one that's due with the las
 // These trucks all park at the fork, which has room for one.
 fn crowded_mine(truck_count: Size, wait_seconds: Int) -> Scenario {
   trips = List.filled_by(truck_count, at => trip("pit fork", truck: "T{at}"))
-  var plan = mine(trips, ", \"wait_seconds\": {wait_seconds}")
+  var plan = mine(trips, wait_seconds: wait_seconds)
   plan.stations[1].memory = 1
   plan
 }
