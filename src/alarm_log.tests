@@ -1,7 +1,7 @@
 // What the control room hears in random mines, and how soon.
 import ./audit { checked_run }
-import ./random_mine { random_mine_with_alarms }
-import ./report
+import ./printed { printed, without_section }
+import ./random_mine { random_mine_with_alarms, random_mine_with_waits }
 import ./scenario { Outage, Scenario }
 import ./scenario_file { Link }
 
@@ -28,15 +28,21 @@ test "no alarm is lost when the power keeps failing" (seed: u32) {
   _ = checked_run(flickering_mine(seed), seed)
 }
 
-test "alarms change nothing in the other sections, in any mine" (seed: u32) {
-  set_time_limit(120s)
-  var plan = random_mine_with_alarms(seed)
-  watched = simulation.run(plan, seed)
+fn expect_alarms_change_nothing_else(take plan: Scenario, seed: Int) {
+  watched = printed(simulation.run(plan, seed))
   plan.alarm_names = []
   plan.policy.rules = []
-  unwatched = simulation.run(plan, seed)
-  expect report.summary(watched).cut_text("\nAlarms\n").0 == report.summary(unwatched)
-  expect report.each_handover(watched) == report.each_handover(unwatched)
+  expect without_section(watched, "Alarms") == printed(simulation.run(plan, seed))
+}
+
+test "alarms change nothing in the other sections, in any mine" (seed: u32) {
+  set_time_limit(120s)
+  expect_alarms_change_nothing_else(random_mine_with_alarms(seed), seed)
+}
+
+test "alarms change nothing in the other sections when sessions give way" (seed: u32) {
+  set_time_limit(120s)
+  expect_alarms_change_nothing_else(random_mine_with_waits(seed), seed)
 }
 
 test "with nothing in its way, an alarm takes just one radio and one backhaul message" (seed: u32) {

@@ -3,8 +3,8 @@ import ./alarm_log
 import ./audit { checked_run }
 import ./guess_model { plain_guesses }
 import ./guesses
+import ./printed { printed }
 import ./random_mine { random_mine_with_waits, random_queue }
-import ./report
 import ./scenario { Scenario }
 import ./simulation
 
@@ -21,24 +21,10 @@ test "copies are judged by where their trips went, even if their sessions gave w
   expect judged.wrong == truth.wrong and judged.passed_unused == truth.passed
 }
 
-fn printed(plan: Scenario, seed: Int) -> Text {
-  run = simulation.run(plan, seed)
-  report.each_handover(run) + report.summary(run)
-}
-
-test "alarms change nothing in the other sections when sessions give way" (seed: u32) {
-  set_time_limit(120s)
-  var plan = random_mine_with_waits(seed)
-  watched = printed(plan, seed)
-  plan.alarm_names = []
-  plan.policy.rules = []
-  expect watched.cut_text("\nAlarms\n").0 == printed(plan, seed)
-}
-
 fn waits_change_report(take plan: Scenario, seed: Int) -> Bool {
-  with_waits = printed(plan, seed)
+  with_waits = printed(simulation.run(plan, seed))
   plan.policy.wait_limit = none
-  printed(plan, seed) != with_waits
+  printed(simulation.run(plan, seed)) != with_waits
 }
 
 test "wait_seconds changes nothing if every truck has room" (seed: u32) {

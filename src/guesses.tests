@@ -4,37 +4,34 @@ import ./audit { checked_run }
 import ./guess_model { PlainGuesses, plain_guesses }
 import ./ids { StationId }
 import ./mines { gap, mine, trip }
+import ./printed { lines_of, printed }
 import ./random_mine { random_mine }
-import ./report
 import ./scenario { Gap, Scenario, Trip }
 import ./scenario_file { GapEntry }
-import ./simulation { Simulation }
-
-fn preparations_of(run: Simulation) -> Text {
-  rest = report.summary(run).cut_text("Preparations\n").1 else panic("it's always printed")
-  rest.cut_text("\n\n").0
-}
+import ./simulation
 
 // The rows of Preparations that aren't 0.
 fn rows(plan: Scenario) -> Text {
-  lines = preparations_of(checked_run(plan)).lines().map(line => line.words().list().join(" "))
+  lines = lines_of(printed(checked_run(plan)), "Preparations")
   lines.filter(line => not line.ends_with(" 0")).join(", ")
 }
 
 test "on a road with no fork, a copy that's passed in a gap isn't a wrong guess" {
   route = "pit ramp crusher"
   trips = [trip(route), trip(route, 200, "T2"), trip(route, 400, "T3")]
-  expect preparations_of(checked_run(mine(trips, [gap("ramp", 200, 600)]))).lines() == [
-    "  prepared             2",
-    "  used                 0",
-    "  wasted               2",
-    "    wrong guess        0",
-    "    passed unused      2",
-    "    stale on arrival   0",
-    "    evicted for room   0",
-    "    expired            0",
-    "    lost in an outage  0",
-  ]
+  section = """
+    Preparations
+      prepared             2
+      used                 0
+      wasted               2
+        wrong guess        0
+        passed unused      2
+        stale on arrival   0
+        evicted for room   0
+        expired            0
+        lost in an outage  0
+    """
+  expect printed(checked_run(mine(trips, [gap("ramp", 200, 600)]))).contains("\n{section}\n\n")
 }
 
 test "at a fork, the copy on the road that was taken is passed, and the other is wrong" {
@@ -93,12 +90,6 @@ test "a right guess that's still held when the truck comes on a later trip was p
   expect rows(mine(trips, [gap("ramp", 200, 280)])) == "prepared 1, wasted 1, passed unused 1"
 }
 
-// Returns the figure in this row of Preparations.
-fn figure(run: Simulation, label: Str) -> Int? {
-  line = try preparations_of(run).lines().first_where(line => line.trim().starts_with(label))
-  line.trim().trim_prefix(label).trim().to_int()
-}
-
 // Stations only guess once they've seen some traffic, and a truck only passes a copy in a gap. So
 // this drives each trip of a random mine three times, and adds many short gaps.
 fn busy_mine(seed: Int) -> Scenario {
@@ -117,10 +108,10 @@ fn busy_mine(seed: Int) -> Scenario {
 }
 
 fn expect_true_guesses(plan: Scenario, seed: Int) -> PlainGuesses {
-  run = simulation.run(plan, seed)
+  lines = lines_of(printed(simulation.run(plan, seed)), "Preparations")
   truth = plain_guesses(plan, seed)
-  expect figure(run, "wrong guess") == truth.wrong
-  expect figure(run, "passed unused") == truth.passed
+  expect lines.has("wrong guess {truth.wrong}")
+  expect lines.has("passed unused {truth.passed}")
   truth
 }
 

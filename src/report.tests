@@ -1,14 +1,8 @@
 // These tests read the printed report back, and work each figure out again from the run.
 import ./guess_model { plain_guesses }
 import ./model { plain_alarms, plain_totals, steps_of }
+import ./printed { lines_of }
 import ./random_mine { random_mine, random_mine_with_alarms }
-
-// Returns each line of the section with this title, with one space between its words.
-fn lines_of(report: Str, title: Str) -> List<Text> {
-  found = report.split_text("\n\n").first_where(part => part.starts_with("{title}\n"))
-  lines = (found else panic("there's no section named {title}")).lines()
-  lines[1..].map(line => line.words().list().join(" "))
-}
 
 // The least delay that this percentage of them don't exceed.
 fn plain_percentile(delays: [Int], percent: Int) -> Text {
