@@ -1,8 +1,6 @@
 // Random mines in which sessions give way.
 import ./alarm_log
 import ./audit { checked_run }
-import ./guess_model { plain_guesses }
-import ./guesses
 import ./printed { printed }
 import ./random_mine { random_mine_with_waits, random_queue }
 import ./scenario { Scenario }
@@ -11,14 +9,6 @@ import ./simulation
 test "the rules hold in any mine whose sessions give way, and every trip finishes" (seed: u32) {
   set_time_limit(120s)
   _ = checked_run(random_mine_with_waits(seed), seed)
-}
-
-test "copies are judged by where their trips went, even if their sessions gave way" (seed: u32) {
-  set_time_limit(120s)
-  plan = random_mine_with_waits(seed)
-  judged = guesses.judge(simulation.run(plan, seed))
-  truth = plain_guesses(plan, seed)
-  expect judged.wrong == truth.wrong and judged.passed_unused == truth.passed
 }
 
 fn waits_change_report(take plan: Scenario, seed: Int) -> Bool {

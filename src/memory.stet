@@ -13,18 +13,20 @@ const session_lifetime = 10s
 // A copy has to outlast a dead zone, but not forever, since the note that withdraws it may be lost.
 pub const copy_lifetime = 10m
 
-// How a prepared copy ends. One is withdrawn when its truck is known to have gone on without it,
-// which doesn't say whether the guess was wrong.
-pub table Outcome | label: Str {
-  used            | "used"
-  withdrawn       | "withdrawn"
-  stale           | "stale on arrival"
-  evicted         | "evicted for room"
-  expired         | "expired"
-  lost_power      | "lost in an outage"
-}
+// Why a prepared copy left memory. One is withdrawn when its truck is known to have gone on without
+// it, which doesn't say whether the guess was wrong.
+pub type Ending = used | withdrawn | stale | evicted | expired | lost_power
+
+// A copy that has left memory, with the trip and visit that it was sent from.
+pub data Ended { trip: TripId, visit: Visit, ending: Ending }
 
 pub data Held { preparation: Preparation, refreshed_at: Duration }
+
+fn Held.has_expired(self, now: Duration) -> Bool { now - @refreshed_at >= copy_lifetime }
+
+fn Held.ended_as(self, ending: Ending) -> Ended {
+  Ended { trip: @preparation.state.trip, visit: @preparation.visit, ending }
+}
 
 pub type Memory {
   pub readonly capacity: Size,
@@ -33,26 +35,22 @@ pub type Memory {
   pub readonly peak: Size = 0,
   pub readonly prepared_count: Size = 0,
   pub readonly refused_count: Size = 0,
-  pub readonly outcomes: Map<Outcome, Size> = Map(),
-  opened_count: Size = 0,  // How many sessions it has opened.
-
-  // The trip and visit that each withdrawn copy came from. Only the report reads this.
-  pub readonly withdrawn: List<(TripId, Visit)> = [],
+  pub readonly ended: List<Ended> = [],  // Only the report reads this, so it takes no room.
+  opened_count: Size = 0,                // How many sessions it has opened.
 }
   // It's never overfilled, and `peak` doesn't understate how full it has been.
   claim @sessions.size + @copies.size <= @peak <= @capacity
   claim every method except [session] { @capacity == old @capacity and @peak >= old @peak }
 
-  // Every copy that it has accepted is still here, or is counted under one outcome.
-  claim @prepared_count == @copies.size + @outcomes.values().sum()
-  claim @withdrawn.size == @count_of(:withdrawn)
+  // Every copy that it has accepted is still here, or has ended in just one way.
+  claim @prepared_count == @copies.size + @ended.size
   claim every method except [session, hold_copy] { @prepared_count == old @prepared_count }
 
 pub fn Memory.new(capacity: Size) -> Memory { Memory { capacity } }
 
 pub fn Memory.session(self, truck: TruckId) -> edit Session? { @sessions.get(truck) }
 
-pub fn Memory.count_of(self, outcome: Outcome) -> Int { @outcomes.get(outcome) else 0 }
+pub fn Memory.count_of(self, ending: Ending) -> Int { @ended.count(one => one.ending == ending) }
 
 pub spec fn Memory.is_true_to(self, history: History) -> Bool {
   (every _, session in @sessions { session.state.is_true_to(history) })
@@ -61,16 +59,11 @@ pub spec fn Memory.is_true_to(self, history: History) -> Bool {
 
 fn Memory.is_full(self) -> Bool { @sessions.size + @copies.size == @capacity }
 
-fn Memory.end_copy(edit self, truck: TruckId, outcome: Outcome) {
+fn Memory.end_copy(edit self, truck: TruckId, ending: Ending) {
   require @copies.has(truck)
 
-  if outcome == :withdrawn {
-    preparation = @copies[truck].preparation
-    @withdrawn.push((preparation.state.trip, preparation.visit))
-  }
-
+  @ended.push(@copies[truck].ended_as(ending))
   @copies.swap_remove(truck)
-  @outcomes.get_or_insert(outcome, 0) += 1
 }
 
 // Returns the truck whose copy is for the least seen turn.
@@ -221,13 +214,14 @@ pub fn Memory.drop_before(edit self, truck: TruckId, visit: Visit) {
 
 pub fn Memory.expire(edit self, now: Duration) {
   @sessions.retain((_, session) => now - session.heard_at < session_lifetime)
-  before = @copies.size
-  @copies.retain((_, held) => now - held.refreshed_at < copy_lifetime)
-  @outcomes.get_or_insert(:expired, 0) += before - @copies.size
+  expired = @copies.filter((_, held) => held.has_expired(now))
+  if expired.is_empty() { return }
+  @ended.append(expired.map((_, held) => held.ended_as(:expired)))
+  @copies.retain((_, held) => not held.has_expired(now))
 }
 
 pub fn Memory.lose_power(edit self) {
-  @outcomes.get_or_insert(:lost_power, 0) += @copies.size
+  @ended.append(@copies.map((_, held) => held.ended_as(:lost_power)))
   @copies.clear()
   @sessions.clear()
 }

@@ -1,10 +1,9 @@
 // What the command prints about a finished run.
 import unicode
 import ./alarm_log
-import ./guesses
 import ./ids { TripId }
-import ./memory { Outcome }
 import ./messages { Source }
+import ./outcomes { Outcome }
 import ./simulation { Simulation }
 
 pub fn summary(run: Simulation) -> Text {
@@ -131,29 +130,18 @@ pub fn each_handover(run: Simulation) -> Text {
 
 fn preparations(run: Simulation) -> Text {
   prepared = run.stations.sum(station => station.memory.prepared_count)
-  used = count_of(run, :used)
+  judged = outcomes.judge(run)
+  used = judged.count(one => one == :used)
   var rows: List<List<Text>> = [
     ["prepared", "{prepared}"],
     [Outcome.used.label, "{used}"],
     ["wasted", "{prepared - used}"],
   ]
-  for outcome in Outcome.all {
-    match outcome {
-      :used => {}
-      :withdrawn => {
-        judged = guesses.judge(run)
-        rows.push(["  wrong guess", "{judged.wrong}"])
-        rows.push(["  passed unused", "{judged.passed_unused}"])
-      }
-      else => rows.push(["  {outcome.label}", "{count_of(run, outcome)}"])
-    }
+  for waste in Outcome.all.filter(outcome => outcome != :used) {
+    rows.push(["  {waste.label}", "{judged.count(one => one == waste)}"])
   }
 
   section("Preparations", 1, rows)
-}
-
-fn count_of(run: Simulation, outcome: Outcome) -> Int {
-  run.stations.sum(station => station.memory.count_of(outcome))
 }
 
 fn stations(run: Simulation) -> Text {

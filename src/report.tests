@@ -1,8 +1,9 @@
 // These tests read the printed report back, and work each figure out again from the run.
-import ./guess_model { plain_guesses }
+import ./memory { Ending }
 import ./model { plain_alarms, plain_totals, steps_of }
 import ./printed { lines_of }
 import ./random_mine { random_mine, random_mine_with_alarms }
+import ./withdrawal_model { plain_withdrawals }
 
 // The least delay that this percentage of them don't exceed.
 fn plain_percentile(delays: [Int], percent: Int) -> Text {
@@ -25,19 +26,25 @@ fn plain_delays(run: Simulation) -> List<Text> {
   lines + ["missed {run.handovers.count(handover => handover.takeover is none)} - - -"]
 }
 
-const wastes: List<Outcome> = [:withdrawn, :stale, :evicted, :expired, :lost_power]
+const wastes: List<Ending> = [:withdrawn, :stale, :evicted, :expired, :lost_power]
+
+fn plain_count(run: Simulation, ending: Ending) -> Int {
+  run.stations.sum(station => station.memory.ended.count(one => one.ending == ending))
+}
 
 fn plain_preparations(run: Simulation, seed: Int) -> List<Text> {
-  used = run.stations.sum(station => station.memory.outcomes.get(:used) else 0)
-  truth = plain_guesses(run.scenario, seed)
-  var wasted = truth.wrong + truth.passed
-  var details: List<Text> = ["wrong guess {truth.wrong}", "passed unused {truth.passed}"]
-  for waste in wastes.filter(waste => waste != :withdrawn) {
-    count = run.stations.sum(station => station.memory.outcomes.get(waste) else 0)
-    wasted += count
-    details.push("{waste.label} {count}")
-  }
-
+  used = plain_count(run, :used)
+  truth = plain_withdrawals(run.scenario, seed)
+  rows = [
+    ("wrong guess", truth.wrong),
+    ("passed unused", truth.passed),
+    ("stale on arrival", plain_count(run, :stale)),
+    ("evicted for room", plain_count(run, :evicted)),
+    ("expired", plain_count(run, :expired)),
+    ("lost in an outage", plain_count(run, :lost_power)),
+  ]
+  wasted = rows.sum(((_, count)) => count)
+  details = rows.map(((label, count)) => "{label} {count}")
   ["prepared {used + wasted}", "used {used}", "wasted {wasted}"] + details
 }
 
@@ -45,8 +52,8 @@ fn plain_stations(run: Simulation) -> List<Text> {
   var lines: List<Text> = ["station memory peak prepared wasted refused"]
   for at, entry in run.scenario.stations {
     memory = run.stations[at].memory
-    wasted = wastes.sum(waste => memory.outcomes.get(waste) else 0)
-    prepared = wasted + (memory.outcomes.get(:used) else 0)
+    wasted = memory.ended.count(one => wastes.has(one.ending))
+    prepared = wasted + memory.ended.count(one => one.ending == :used)
     figures = "{entry.memory} {memory.peak} {prepared} {wasted} {memory.refused_count}"
     lines.push("{entry.name} {figures}")
   }
@@ -133,11 +140,11 @@ fn expect_true_report(run: Simulation, seed: Int) {
 
 test "every figure in the report is right, on mines that tell the figures apart" {
   set_time_limit(120s)
-  var wastes_seen = Set<Outcome>(), has_three_delays = false
+  var wastes_seen = Set<Ending>(), has_three_delays = false
   for seed in 0..100 {
     run = simulation.run(random_mine(seed), seed)
     expect_true_report(run, seed)
-    wastes_seen.extend(wastes.filter(waste => count_of(run, waste) > 0))
+    wastes_seen.extend(wastes.filter(waste => plain_count(run, waste) > 0))
     if plain_delays(run)[1..].any(line => Set.of(line.words().list().last_items(3)).size == 3) {
       has_three_delays = true
     }

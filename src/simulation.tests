@@ -1,9 +1,9 @@
 import ./alarms { Rule }
 import ./audit { checked_run }
-import ./guesses
-import ./memory { Outcome }
+import ./memory { Ending }
 import ./messages { Source }
 import ./mines { far_apart, gap, mine, outage, trip }
+import ./outcomes
 import ./random_mine { random_mine, random_mine_with_waits, random_queue }
 import ./scenario_file { DeadZone, GapEntry, Link, OutageEntry }
 import ./session { Session }
@@ -98,14 +98,14 @@ test "a mine with no trips has nothing to do" { expect checked_run(mine([])).han
 // A prepared copy needs only the round trip by radio.
 const prepared: Takeover? = Takeover { source: :prepared, delay: 20ms }
 
-fn Simulation.outcomes(self, outcome: Outcome) -> List<Int> {
-  @stations.map(station => station.memory.count_of(outcome))
+fn Simulation.endings(self, ending: Ending) -> List<Int> {
+  @stations.map(station => station.memory.count_of(ending))
 }
 
 test "once a route has been seen, copies are waiting along it" {
   simulation = checked_run(mine(far_apart(["pit fork crusher", "pit fork crusher"])))
   expect simulation.takeovers() == [fetched, fetched, prepared, prepared]
-  expect simulation.outcomes(:used) == [0, 1, 1, 0]
+  expect simulation.endings(:used) == [0, 1, 1, 0]
 }
 
 test "with one copy, a truck on the rarer turn fetches, and the wrong guess is withdrawn" {
@@ -114,16 +114,16 @@ test "with one copy, a truck on the rarer turn fetches, and the wrong guess is w
   ]
   simulation = checked_run(mine(far_apart(routes), copies: 1))
   expect simulation.takeovers()[6..] == [prepared, prepared, prepared, fetched]
-  expect simulation.outcomes(:withdrawn) == [0, 0, 1, 2]
-  expect guesses.judge(simulation).wrong == 3
+  expect simulation.endings(:withdrawn) == [0, 0, 1, 2]
+  expect outcomes.judge(simulation).count(outcome => outcome == :wrong_guess) == 3
 }
 
 test "with two copies, either turn is ready, and one copy is wasted each time" {
   routes = ["pit fork dump", "pit fork crusher", "pit fork crusher", "pit fork dump"]
   simulation = checked_run(mine(far_apart(routes)))
   expect simulation.takeovers()[4..] == [prepared, prepared, prepared, prepared]
-  expect simulation.outcomes(:withdrawn) == [0, 0, 1, 2]
-  expect guesses.judge(simulation).wrong == 3
+  expect simulation.endings(:withdrawn) == [0, 0, 1, 2]
+  expect outcomes.judge(simulation).count(outcome => outcome == :wrong_guess) == 3
 }
 
 test "a full station keeps the copy for the turn that was seen more, whichever came first" {
@@ -139,14 +139,14 @@ test "a full station keeps the copy for the turn that was seen more, whichever c
 
 test "a trip that stops short withdraws its copies" {
   simulation = checked_run(mine(far_apart(["pit fork crusher", "pit fork"])))
-  expect simulation.outcomes(:withdrawn) == [0, 0, 1, 0]
-  expect guesses.judge(simulation).wrong == 1
+  expect simulation.endings(:withdrawn) == [0, 0, 1, 0]
+  expect outcomes.judge(simulation).count(outcome => outcome == :wrong_guess) == 1
 }
 
 test "a copy that the truck never reaches by radio expires" {
   gaps = [gap("crusher", 1000, 2000)]
   simulation = checked_run(mine(far_apart(["pit fork crusher", "pit fork crusher"]), gaps))
-  expect simulation.outcomes(:expired) == [0, 0, 1, 0]
+  expect simulation.endings(:expired) == [0, 0, 1, 0]
 }
 
 test "a power cut at any second, of any station on the route, loses no reading" {
@@ -181,14 +181,14 @@ test "a prepared copy carries the trip past an outage of the station behind" {
 test "a copy that's lost with the power is reported" {
   outages = [outage("fork", 1025, 1026)]
   simulation = checked_run(mine(far_apart(["pit fork", "pit fork"]), outages: outages))
-  expect simulation.outcomes(:lost_power) == [0, 1, 0, 0]
+  expect simulation.endings(:lost_power) == [0, 1, 0, 0]
 }
 
 test "a copy that expired at a quiet station isn't blamed on a later outage" {
   gaps = [gap("fork", 1000, 3000)]
   outages = [outage("fork", 2000, 2001)]
   simulation = checked_run(mine(far_apart(["pit fork", "pit fork"]), gaps, outages))
-  expect simulation.outcomes(:expired) == [0, 1, 0, 0]
+  expect simulation.endings(:expired) == [0, 1, 0, 0]
 }
 
 test "a save that ends after its session doesn't prolong the session's copies" {
@@ -196,7 +196,7 @@ test "a save that ends after its session doesn't prolong the session's copies" {
   // the one from 1000 s, which has expired when the radio comes back.
   gaps = [gap("fork", 1000, 1650)]
   simulation = checked_run(mine(far_apart(["pit fork", "pit fork"]), gaps, save_ms: 60_000))
-  expect simulation.outcomes(:expired) == [0, 1, 0, 0]
+  expect simulation.endings(:expired) == [0, 1, 0, 0]
 }
 
 test "a station with no power doesn't hear an upload that was already under way" {
@@ -334,14 +334,14 @@ test "the rules hold in any mine, however bad its network" (seed: u32) {
 
 test "random mines reach every way to take over, and every way for a copy to end" {
   set_time_limit(120s)
-  var sources = Set<Source>(), outcomes = Set<Outcome>()
+  var sources = Set<Source>(), endings = Set<Ending>()
   for seed in 0..100 {
     simulation = checked_run(random_mine(seed), seed)
     sources.extend(simulation.handovers.filter_map(handover => handover.takeover?.source))
-    outcomes.extend(Outcome.all.filter(outcome => simulation.outcomes(outcome).sum() > 0))
+    endings.extend(Ending.all.filter(ending => simulation.endings(ending).sum() > 0))
   }
 
-  expect sources == Set.of(Source.all) and outcomes == Set.of(Outcome.all)
+  expect sources == Set.of(Source.all) and endings == Set.of(Ending.all)
 }
 
 // Every reading meets this rule, so the alarm is due at this second of the trip.

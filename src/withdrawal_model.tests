@@ -1,31 +1,31 @@
-// Judges guesses the slow way: it watches each copy leave memory, and looks at its trip's route.
+// Judges withdrawn copies the slow way: it watches each leave memory, and reads its trip's route.
 import ./ids { StationId, TripId }
 import ./memory { Memory }
 import ./messages { Preparation, Visit }
 import ./scenario { Scenario }
 import ./simulation { Simulation }
 
-pub data PlainGuesses { wrong: Int = 0, passed: Int = 0 }
+pub data PlainWithdrawals { wrong: Int = 0, passed: Int = 0 }
 
 // Where each trip's route goes on to, from each of its visits. It's none at the route's end.
 type NextStops = Map<(TripId, Visit), StationId?>
 
-pub fn plain_guesses(plan: Scenario, seed: Int) -> PlainGuesses {
-  var run = Simulation.new(plan, seed), next_stops: NextStops = Map(), guesses = PlainGuesses {}
+pub fn plain_withdrawals(plan: Scenario, seed: Int) -> PlainWithdrawals {
+  var run = Simulation.new(plan, seed), next_stops: NextStops = Map(), counts = PlainWithdrawals {}
   var memories = run.stations.map(station => station.memory)
   while run.step() {
     note_next_stops(edit next_stops, run)
     for at, station in run.stations {
       if withdrawn_between(memories[at], station.memory) is some(gone) {
         is_right = next_stops[(gone.state.trip, gone.visit)] == station.id
-        if is_right { guesses.passed += 1 } else { guesses.wrong += 1 }
+        if is_right { counts.passed += 1 } else { counts.wrong += 1 }
       }
 
       memories[at] = station.memory
     }
   }
 
-  guesses
+  counts
 }
 
 fn note_next_stops(edit next_stops: NextStops, run: Simulation) {

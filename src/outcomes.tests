@@ -1,14 +1,14 @@
 // Which row of the printed report a copy goes in, when its truck goes on without it.
 import random
 import ./audit { checked_run }
-import ./guess_model { PlainGuesses, plain_guesses }
 import ./ids { StationId }
 import ./mines { gap, mine, trip }
 import ./printed { lines_of, printed }
-import ./random_mine { random_mine }
+import ./random_mine { random_mine, random_mine_with_waits }
 import ./scenario { Gap, Scenario, Trip }
 import ./scenario_file { GapEntry }
 import ./simulation
+import ./withdrawal_model { PlainWithdrawals, plain_withdrawals }
 
 // The rows of Preparations that aren't 0.
 fn rows(plan: Scenario) -> Text {
@@ -107,9 +107,9 @@ fn busy_mine(seed: Int) -> Scenario {
   plan
 }
 
-fn expect_true_guesses(plan: Scenario, seed: Int) -> PlainGuesses {
+fn expect_true_withdrawals(plan: Scenario, seed: Int) -> PlainWithdrawals {
   lines = lines_of(printed(simulation.run(plan, seed)), "Preparations")
-  truth = plain_guesses(plan, seed)
+  truth = plain_withdrawals(plan, seed)
   expect lines.has("wrong guess {truth.wrong}")
   expect lines.has("passed unused {truth.passed}")
   truth
@@ -117,11 +117,16 @@ fn expect_true_guesses(plan: Scenario, seed: Int) -> PlainGuesses {
 
 test "in any mine, a guess is reported as wrong only if its trip didn't go there next" (seed: u32) {
   set_time_limit(120s)
-  _ = expect_true_guesses(busy_mine(seed), seed)
+  _ = expect_true_withdrawals(busy_mine(seed), seed)
+}
+
+test "copies are judged by where their trips went, even if their sessions gave way" (seed: u32) {
+  set_time_limit(120s)
+  _ = expect_true_withdrawals(random_mine_with_waits(seed), seed)
 }
 
 test "busy mines have plenty of guesses of both kinds" {
   set_time_limit(120s)
-  truths = List.filled_by(100, seed => expect_true_guesses(busy_mine(seed), seed))
+  truths = List.filled_by(100, seed => expect_true_withdrawals(busy_mine(seed), seed))
   expect truths.sum(truth => truth.wrong) >= 50 and truths.sum(truth => truth.passed) >= 50
 }
