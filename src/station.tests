@@ -1,24 +1,10 @@
 import ./fixtures { other_trip, readings, receipt_for, state_with, trip }
-import ./ids { TripId }
-
-const truck = TruckId(0)
-const other_truck = TruckId(1)
-const here = StationId(1)
-const behind = StationId(0)
-const ahead = StationId(2)
-
-fn new_station(capacity: Size = 4) -> Station { Station.new(here, capacity, Policy {}) }
-
-fn hello(visit: Visit = 1) -> Upload { Upload { truck, visit, trip } }
-
-// The first upload of a truck that has discarded some readings, on the last station's receipt.
-fn arrival(discarded: Size) -> Upload {
-  Upload { ..hello(visit: 2), receipt: receipt_for(discarded, at: behind) }
+import ./station_fixtures {
+  ahead, alarm, arrival, behind, hello, here, new_station, other_truck, prepare, reply, rules,
+  truck, watched_state,
 }
 
-fn reply(visit: Visit, source: Source, counted: Size) -> Action {
-  :reply(truck, Status { visit, source, counted })
-}
+// Sessions and saves
 
 test "readings are confirmed only when their save has finished" {
   var station = new_station()
@@ -44,6 +30,38 @@ test "a trip's last reading is saved at once, and its receipt can be asked for a
   expect station.memory.sessions.is_empty()
 }
 
+test "a trip's last state is written once, however often the truck asks" {
+  var station = new_station()
+  last = Upload { ..hello(), readings: readings(0, 3), final_count: 3 }
+  _ = station.hear_upload(last, 0s)
+  expect station.hear_upload(last, 1s) == [reply(1, :local, 3)]
+}
+
+test "a session that's overtaken by an earlier one's save catches up from the disk" {
+  var station = new_station()
+  _ = station.hear_upload(Upload { ..hello(), readings: readings(0, 10) }, 0s)
+  expect station.hear_upload(hello(), 20s) == [reply(1, :local, 0)]
+
+  _ = station.finish_write(truck, state_with(10), 21s)
+  receipt = receipt_for(10, at: here)
+  expect station.hear_upload(Upload { ..hello(), receipt }, 22s)
+    == [:reply(truck, Status { visit: 1, source: :local, counted: 10, receipt })]
+}
+
+test "a full station makes a truck wait until another falls silent" {
+  var station = new_station(capacity: 1, serving: [1])
+  expect station.hear_upload(hello(), 9s) == []
+  expect station.hear_upload(hello(), 10s) == [reply(1, :local, 0)]
+}
+
+test "an upload from an earlier visit is ignored" {
+  var station = new_station()
+  _ = station.hear_upload(hello(visit: 3), 0s)
+  expect station.hear_upload(hello(visit: 1), 0s) == []
+}
+
+// Fetches
+
 test "a station that lacks discarded readings fetches them before it takes over" {
   var station = new_station()
   fetch = Action.tell(behind, :fetch(truck, trip, here))
@@ -62,18 +80,13 @@ test "a fetch gets the state from the disk" {
     == [:tell(behind, :fetched(truck, state_with(10)))]
 }
 
-test "a full station makes a truck wait until another falls silent" {
-  var station = new_station(capacity: 1)
-  _ = station.hear_upload(Upload { truck: other_truck, visit: 1, trip: other_trip }, 0s)
-  expect station.hear_upload(hello(), 9s) == []
-  expect station.hear_upload(hello(), 10s) == [reply(1, :local, 0)]
+test "a save from an earlier visit doesn't make a station take over while it's still fetching" {
+  var station = new_station()
+  _ = station.hear_upload(arrival(20), 0s)
+  expect station.finish_write(truck, state_with(10), 0s) == []
 }
 
-test "an upload from an earlier visit is ignored" {
-  var station = new_station()
-  _ = station.hear_upload(hello(visit: 3), 0s)
-  expect station.hear_upload(hello(visit: 1), 0s) == []
-}
+// Learning turns
 
 test "a station tells the last one which way the truck went" {
   var station = new_station()
@@ -92,21 +105,51 @@ test "news of a turn frees the truck's room, and is counted once however often i
   expect station.hear_upload(hello(), 1s) == [] and station.memory.sessions.is_empty()
 }
 
-fn prepare(count: Size, visit: Visit = 1, times_seen: Size = 1) -> Note {
-  :prepare(Preparation { truck, visit, state: state_with(count), times_seen })
+test "after a power cut, a station still prepares for its turns, and doesn't count them again" {
+  var station = new_station(exits_seen: [2, 3, 3])
+  _ = station.hear_upload(hello(), 0s)
+  station.lose_power(0s)
+  expect station.memory.sessions.is_empty()
+
+  repeat = Turn { from: none, at: here, to: StationId(3), visit: 2 }
+  expect station.hear_note(:turned(other_truck, repeat), 1s) == []
+  expect station.hear_upload(hello(), 1s)[1..] == [copy_to(3, 2), copy_to(2, 1)]
 }
 
+// Sending copies
+
 test "a state goes ahead on taking over, and again with each receipt" {
-  var station = new_station()
-  _ = station.hear_note(
-    :turned(other_truck, Turn { from: none, at: here, to: ahead, visit: 1 }),
-    0s,
-  )
+  var station = new_station(exits_seen: [Int(ahead)])
   expect station.hear_upload(hello(), 0s) == [reply(1, :local, 0), :tell(ahead, prepare(0))]
   expect station.hear_upload(Upload { ..hello(), readings: readings(0, 10) }, 1s)
     == [reply(1, :local, 10), :write(truck, state_with(10))]
   expect station.finish_write(truck, state_with(10), 1s)[1..] == [:tell(ahead, prepare(10))]
 }
+
+fn copy_to(station: Int, times_seen: Size) -> Action {
+  :tell(StationId(station), prepare(0, times_seen: times_seen))
+}
+
+test "copies go along as many turns as policy says, most seen first, with each turn's count" {
+  copies = each(0..=5)
+  var station = new_station(policy: Policy { copies }, exits_seen: [2, 3, 3, 3, 4, 4, 5, 5, 5, 5])
+  ranked = [copy_to(5, 4), copy_to(3, 3), copy_to(4, 2), copy_to(2, 1)]
+  expect station.hear_upload(hello(), 0s)[1..] == ranked.first_items(copies)
+}
+
+test "nothing is prepared for a trip that has ended, or from another way in's turns" {
+  var station = new_station(exits_seen: [2])
+  upload = each(Upload { ..hello(), final_count: 5 }, Upload { ..hello(), came_from: behind })
+  expect station.hear_upload(upload, 0s).last() == reply(1, :local, 0)
+}
+
+test "a station that sends no copies withdraws none" {
+  var station = new_station(policy: Policy { copies: 0 }, exits_seen: [3])
+  turn = Turn { from: none, at: here, to: ahead, visit: 2 }
+  expect station.hear_note(:turned(truck, turn), 0s) == []
+}
+
+// Holding copies
 
 test "a copy takes over at once, unless the truck has discarded a reading that it lacks" {
   var station = new_station()
@@ -115,6 +158,15 @@ test "a copy takes over at once, unless the truck has discarded a reading that i
   expect station.hear_upload(arrival(20), 1s) == [reply(2, :prepared, 20)]
   expect other.hear_upload(arrival(21), 1s) == [:tell(behind, :fetch(truck, trip, here))]
   expect other.hear_note(:fetched(truck, state_with(21)), 1s) == [reply(2, :stale, 21)]
+}
+
+test "a copy gets the room of a truck that has fallen silent" {
+  var station = new_station(capacity: 1, serving: [1])
+  _ = station.hear_note(prepare(20), 9s)
+  expect not station.memory.copies.has(truck)
+
+  _ = station.hear_note(prepare(20), 10s)
+  expect station.memory.copies.has(truck)
 }
 
 test "a copy that comes after its withdrawal, or after the truck, isn't kept" {
@@ -136,55 +188,6 @@ test "a late withdrawal leaves a newer copy alone" {
   expect station.memory.copies.has(truck)
 }
 
-// A station at which trips have begun, and then gone on to these stations.
-fn station_that_saw(exits: [Int], copies: Size = 2) -> Station {
-  var station = Station.new(here, 4, Policy { copies })
-  for visit, to in exits {
-    turn = Turn { from: none, at: here, to: StationId(to), visit }
-    _ = station.hear_note(:turned(other_truck, turn), 0s)
-  }
-
-  station
-}
-
-fn copy_to(station: Int, times_seen: Size) -> Action {
-  :tell(StationId(station), prepare(0, times_seen: times_seen))
-}
-
-test "copies go along as many turns as policy says, most seen first, with each turn's count" {
-  copies = each(0..=5)
-  var station = station_that_saw([2, 3, 3, 3, 4, 4, 5, 5, 5, 5], copies)
-  ranked = [copy_to(5, 4), copy_to(3, 3), copy_to(4, 2), copy_to(2, 1)]
-  expect station.hear_upload(hello(), 0s)[1..] == ranked.first_items(copies)
-}
-
-test "nothing is prepared for a trip that has ended, or from another way in's turns" {
-  var station = station_that_saw([2])
-  upload = each(Upload { ..hello(), final_count: 5 }, Upload { ..hello(), came_from: behind })
-  expect station.hear_upload(upload, 0s).last() == reply(1, :local, 0)
-}
-
-test "after a power cut, a station still prepares for its turns, and doesn't count them again" {
-  var station = station_that_saw([2, 3, 3])
-  _ = station.hear_upload(hello(), 0s)
-  station.lose_power(0s)
-  expect station.memory.sessions.is_empty()
-
-  repeat = Turn { from: none, at: here, to: StationId(3), visit: 2 }
-  expect station.hear_note(:turned(other_truck, repeat), 1s) == []
-  expect station.hear_upload(hello(), 1s)[1..] == [copy_to(3, 2), copy_to(2, 1)]
-}
-
-test "a copy gets the room of a truck that has fallen silent" {
-  var station = new_station(capacity: 1)
-  _ = station.hear_upload(Upload { truck: other_truck, visit: 1, trip: other_trip }, 0s)
-  _ = station.hear_note(prepare(20), 9s)
-  expect not station.memory.copies.has(truck)
-
-  _ = station.hear_note(prepare(20), 10s)
-  expect station.memory.copies.has(truck)
-}
-
 test "a late withdrawal leaves the session of a truck that did come" {
   var station = new_station()
   _ = station.hear_upload(Upload { ..hello(visit: 2), readings: readings(0, 5) }, 0s)
@@ -192,46 +195,10 @@ test "a late withdrawal leaves the session of a truck that did come" {
   expect station.hear_upload(hello(visit: 2), 1s) == [reply(2, :local, 5)]
 }
 
-test "a station that sends no copies withdraws none" {
-  var station = station_that_saw([3], copies: 0)
-  turn = Turn { from: none, at: here, to: ahead, visit: 2 }
-  expect station.hear_note(:turned(truck, turn), 0s) == []
-}
-
-test "a save from an earlier visit doesn't make a station take over while it's still fetching" {
-  var station = new_station()
-  _ = station.hear_upload(arrival(20), 0s)
-  expect station.finish_write(truck, state_with(10), 0s) == []
-}
-
-test "a session that's overtaken by an earlier one's save catches up from the disk" {
-  var station = new_station()
-  _ = station.hear_upload(Upload { ..hello(), readings: readings(0, 10) }, 0s)
-  expect station.hear_upload(hello(), 20s) == [reply(1, :local, 0)]
-
-  _ = station.finish_write(truck, state_with(10), 21s)
-  receipt = receipt_for(10, at: here)
-  expect station.hear_upload(Upload { ..hello(), receipt }, 22s)
-    == [:reply(truck, Status { visit: 1, source: :local, counted: 10, receipt })]
-}
-
-test "a trip's last state is written once, however often the truck asks" {
-  var station = new_station()
-  last = Upload { ..hello(), readings: readings(0, 3), final_count: 3 }
-  _ = station.hear_upload(last, 0s)
-  expect station.hear_upload(last, 1s) == [reply(1, :local, 3)]
-}
-
-// Every reading of the fixtures meets this rule, so the fifth one raises the alarm.
-const rules: List<Rule> = [Rule { limit: :celsius_at_least(60), seconds: 5 }]
-const alarm = Alarm { trip, rule: 0, number: 4 }
-
-fn watchful_station() -> Station { Station.new(here, 4, Policy { rules }) }
-
-fn watched_state(count: Size) -> TripState { state_with(count, rules: rules) }
+// Alarms
 
 test "an alarm is raised once, as soon as its reading is counted" {
-  var station = watchful_station()
+  var station = new_station(policy: Policy { rules })
   expect station.hear_upload(Upload { ..hello(), readings: readings(0, 4) }, 0s)
     == [reply(1, :local, 4)]
   expect station.hear_upload(Upload { ..hello(), readings: readings(4, 5) }, 1s)
@@ -241,14 +208,14 @@ test "an alarm is raised once, as soon as its reading is counted" {
 }
 
 test "a copy's alarm is raised when it takes over, and not while it's only held" {
-  var station = watchful_station()
+  var station = new_station(policy: Policy { rules })
   preparation = Preparation { truck, visit: 1, state: watched_state(20), times_seen: 1 }
   expect station.hear_note(:prepare(preparation), 0s) == []
   expect station.hear_upload(arrival(20), 1s) == [reply(2, :prepared, 20), :raise(alarm)]
 }
 
 test "a fetched state's alarm is raised, unless the control room has answered it" {
-  var station = watchful_station()
+  var station = new_station(policy: Policy { rules })
   _ = station.hear_upload(arrival(20), 0s)
   var told = copy station
   told.hear_answer(alarm)
@@ -259,14 +226,14 @@ test "a fetched state's alarm is raised, unless the control room has answered it
 }
 
 test "an alarm doesn't wait for a fetch, if a late upload brings its reading" {
-  var station = watchful_station()
+  var station = new_station(policy: Policy { rules })
   _ = station.hear_upload(arrival(20), 0s)
   late = Upload { ..hello(visit: 2), readings: readings(0, 5) }
   expect station.hear_upload(late, 0s) == [:raise(alarm)]
 }
 
 test "a power cut keeps a saved alarm, and an unsaved one is raised again" {
-  var station = watchful_station()
+  var station = new_station(policy: Policy { rules })
   upload = Upload { ..hello(), readings: readings(0, 5) }
   _ = station.hear_upload(upload, 0s)
   saved_count = each(4, 5)
@@ -277,21 +244,16 @@ test "a power cut keeps a saved alarm, and an unsaved one is raised again" {
   expect station.hear_upload(upload, 2s).has(:raise(alarm)) == (saved_count == 4)
 }
 
+const short_wait = Policy { wait_limit: 3s }
+
 fn Station.hear_from(edit self, sender: Int, now: Duration, visit: Visit = 1) {
-  _ = @hear_upload(Upload { truck: TruckId(sender), visit, trip: TripId(sender) }, now)
+  _ = @hear_upload(hello(visit, sender), now)
 }
 
 fn Station.served(self) -> List<Int> { @memory.sessions.keys().map(id => Int(id)).sorted() }
 
-// These trucks filled it at 0 s, in this order. A session gives way after a wait of 3 s.
-fn full_station(trucks: [Int]) -> Station {
-  var station = Station.new(here, trucks.size, Policy { wait_limit: 3s })
-  for sender in trucks { station.hear_from(sender, 0s) }
-  station
-}
-
 test "a truck takes a room once it has waited, and the one that gave way isn't told" {
-  var station = full_station([1])
+  var station = new_station(1, short_wait, serving: [1])
   expect station.hear_upload(hello(), 1s) == []
   expect station.hear_upload(hello(), 3999ms) == []
   expect station.hear_upload(hello(), 4s) == [reply(1, :local, 0)]
@@ -299,7 +261,7 @@ test "a truck takes a room once it has waited, and the one that gave way isn't t
 }
 
 test "a truck that gave way waits afresh, from when it's next kept out" {
-  var station = full_station([1])
+  var station = new_station(1, short_wait, serving: [1])
   for (sender, turned_away_at) in [(0, 1s), (1, 6s), (0, 11s)] {
     station.hear_from(sender, turned_away_at)
     station.hear_from(sender, turned_away_at + 2s)
@@ -311,7 +273,7 @@ test "a truck that gave way waits afresh, from when it's next kept out" {
 }
 
 test "sessions give way in the order that they were opened, even in one instant" {
-  var station = full_station([3, 4, 1, 2])
+  var station = new_station(4, short_wait, serving: [3, 4, 1, 2])
   station.hear_from(4, 0s, visit: 2)
   station.hear_from(3, 1s)
   for sender in 5..10 { station.hear_from(sender, 1s) }
@@ -323,7 +285,7 @@ test "sessions give way in the order that they were opened, even in one instant"
 }
 
 test "a truck that has waited takes a free room, or a copy's, before a session's" {
-  var station = full_station([1, 2])
+  var station = new_station(2, short_wait, serving: [1, 2])
   station.hear_from(3, 0s)
   _ = station.hear_note(:withdraw(TruckId(2), 2), 1s)
   if each(true, false) { _ = station.hear_note(prepare(20), 1s) }
@@ -332,7 +294,7 @@ test "a truck that has waited takes a free room, or a copy's, before a session's
 }
 
 test "a wait begins again with a new visit, or after a power cut" {
-  var station = full_station([1])
+  var station = new_station(1, short_wait, serving: [1])
   station.hear_from(0, 0s)
   visit = each(1, 2)
   if visit == 1 {
@@ -345,7 +307,7 @@ test "a wait begins again with a new visit, or after a power cut" {
 }
 
 test "a late upload from a truck that's known to have left takes no room" {
-  var station = full_station([1])
+  var station = new_station(1, short_wait, serving: [1])
   station.hear_from(0, 0s)
   _ = station.hear_note(:turned(truck, Turn { from: none, at: here, to: ahead, visit: 2 }), 1s)
   station.hear_from(0, 3s)
@@ -353,7 +315,7 @@ test "a late upload from a truck that's known to have left takes no room" {
 }
 
 test "a session's save finishes after it gives way, and its truck goes on from there" {
-  var station = full_station([0])
+  var station = new_station(1, short_wait, serving: [0])
   station.hear_from(1, 0s)
   _ = station.hear_upload(Upload { ..hello(), readings: readings(0, 10) }, 1s)
   _ = station.hear_upload(Upload { ..hello(), readings: readings(10, 12) }, 2s)
@@ -380,7 +342,7 @@ fn fetched(count: Size) -> Note { :fetched(truck, state_with(count)) }
 fn write(count: Size) -> Action { :write(truck, state_with(count)) }
 
 test "each time a session gives way, just the next fetched state for its trip is saved" {
-  var station = full_station([1])
+  var station = new_station(1, short_wait, serving: [1])
   upload = each(arrival(20), Upload { ..arrival(20), final_count: 30 }, hello())
   for from in [0s, 6s] {
     station.lend_room(upload, from)
@@ -391,14 +353,14 @@ test "each time a session gives way, just the next fetched state for its trip is
 }
 
 test "two sessions that give way before a fetched state comes are owed one save" {
-  var station = full_station([1])
+  var station = new_station(1, short_wait, serving: [1])
   for from in [0s, 6s] { station.lend_room(arrival(20), from) }
   expect station.hear_note(fetched(20), 12s) == [write(20)]
   expect station.hear_note(fetched(20), 12s) == []
 }
 
 test "a fetched state isn't saved after a power cut, or for a session that only fell silent" {
-  var station = full_station([1])
+  var station = new_station(1, short_wait, serving: [1])
   station.lend_room(arrival(20), 0s)
   station.lose_power(6s)
   expect station.hear_note(fetched(20), 7s) == []
@@ -409,7 +371,7 @@ test "a fetched state isn't saved after a power cut, or for a session that only 
 }
 
 test "a fetched state is saved during a later session, needed or not, and its truck is told" {
-  var station = full_station([1])
+  var station = new_station(1, short_wait, serving: [1])
   station.lend_room(arrival(20), 0s)
   for now in [6s, 9s] { _ = station.hear_upload(arrival(20), now) }
   var served = copy station
@@ -421,8 +383,7 @@ test "a fetched state is saved during a later session, needed or not, and its tr
 }
 
 test "a fetched state that's saved with no session raises its alarms once it's on the disk" {
-  var station = Station.new(here, 1, Policy { rules, wait_limit: 3s })
-  station.hear_from(1, 0s)
+  var station = new_station(1, Policy { ..short_wait, rules }, serving: [1])
   station.lend_room(arrival(20), 0s)
   expect station.hear_note(:fetched(truck, watched_state(20)), 6s)
     == [:write(truck, watched_state(20))]
@@ -438,7 +399,7 @@ fn Station.source_of_next_session(edit self, upload: Upload) -> Source? {
 }
 
 test "a takeover from the disk is fetched if a fetch gave way in that visit, power cut or not" {
-  var station = Station.new(here, 1, Policy { wait_limit: 3s })
+  var station = new_station(1, short_wait)
   if each(true, false) { _ = station.hear_note(prepare(10), 0s) }
   _ = station.hear_upload(arrival(20), 0s)
   for now in [0s, 3s] { station.hear_from(1, now) }
@@ -451,7 +412,7 @@ test "a takeover from the disk is fetched if a fetch gave way in that visit, pow
 }
 
 test "a takeover from the disk needed no copy if the session that gave way didn't fetch" {
-  var station = Station.new(here, 1, Policy { wait_limit: 3s })
+  var station = new_station(1, short_wait)
   _ = station.finish_write(truck, state_with(20), 0s)
   if each(true, false) { _ = station.hear_note(prepare(20), 0s) }
   _ = station.hear_upload(arrival(20), 0s)
