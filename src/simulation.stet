@@ -33,6 +33,7 @@ type Event =
 
 pub type Simulation {
   pub readonly scenario: Scenario,
+  pub readonly agenda: Agenda<Event> = Agenda.new(),
   pub readonly stations: List<Station>,
   pub readonly vehicles: List<Vehicle>,
   pub readonly handovers: List<Handover> = [],
@@ -46,7 +47,6 @@ pub type Simulation {
   seed: Int,
   power: List<Power>,
   gaps: Gaps = Gaps.new(),
-  agenda: Agenda<Event> = Agenda.new(),
   history: ProofOnly<History>,  // Only `drive_on` adds to it.
 }
   claim every method { identical(@scenario, old @scenario) }

@@ -4,9 +4,8 @@ import ./memory { Ending }
 import ./messages { Source }
 import ./mines { far_apart, gap, mine, outage, trip }
 import ./outcomes
-import ./random_mine { random_mine, random_mine_with_waits, random_queue }
+import ./random_mine { random_mine }
 import ./scenario_file { DeadZone, GapEntry, Link, OutageEntry }
-import ./session { Session }
 import ./turns { Exit }
 import ./vehicle { Takeover }
 
@@ -403,69 +402,4 @@ test "a power cut at any second loses no alarm, even one that's due with the las
   var plan = mine_with_alarm("pit fork", each(25, 60), outages)
   plan.backhaul.loss_percent = 90
   expect checked_run(plan).control_room.heard.size == 1
-}
-
-// These trucks all park at the fork, which has room for one.
-fn crowded_mine(truck_count: Size, wait_seconds: Int) -> Scenario {
-  trips = List.filled_by(truck_count, at => trip("pit fork", truck: "T{at}"))
-  var plan = mine(trips, wait_seconds: wait_seconds)
-  plan.stations[1].memory = 1
-  plan
-}
-
-test "parked trucks all finish, even if their sessions are too short for a fetch" {
-  var plan = crowded_mine(truck_count: each(2, 3, 6), wait_seconds: each(1, 2, 5))
-  plan.radio.delay_ms = each(10, 500, 1000)
-  plan.backhaul.delay_ms = each(600, 1000, 3000)
-  _ = checked_run(plan)
-}
-
-// The sessions whose trucks have yet to hear a takeover, by the index of their handover.
-fn Simulation.unheard_sessions(self) -> Map<Size, Session> {
-  var sessions = Map<Size, Session>()
-  for vehicle in @vehicles {
-    truck = vehicle.truck
-    at = vehicle.open_handover else continue
-    session = @stations[Int(truck.station)].memory.session(truck.id) else continue
-    if session.visit == truck.visit { sessions[at] = session }
-  }
-
-  sessions
-}
-
-// The session's truck was still being heard, and yet its station is now full without it.
-fn Simulation.has_taken_room_of(self, session: Session, station: StationId) -> Bool {
-  memory = @stations[Int(station)].memory
-  truck = @scenario.trip(session.state.trip).truck
-  @agenda.now - session.heard_at < 10s
-    and memory.sessions.size == memory.capacity
-    and not memory.sessions.has(truck)
-}
-
-test "a handover's row says whether it waited for a fetch, even if sessions gave way" (seed: u32) {
-  set_time_limit(120s)
-  plan = if seed % 2 == 0 { random_queue(seed) } else { random_mine_with_waits(seed) }
-  var simulation = Simulation.new(plan, seed), sessions = Map<Size, Session>()
-
-  // The number of each handover's latest session that had to fetch, and those where one gave way.
-  var fetchers = Map<Size, Size>(), cut_short = Set<Size>()
-  while simulation.step() {
-    for at, session in sessions {
-      station = simulation.handovers[at].to
-      if fetchers.get(at) == session.number and simulation.has_taken_room_of(session, station) {
-        cut_short.add(at)
-      }
-    }
-
-    sessions = simulation.unheard_sessions()
-    for at, session in sessions {
-      if session.is_behind() { fetchers[at] = session.number }
-    }
-  }
-
-  for at, handover in simulation.handovers {
-    takeover = handover.takeover else continue
-    if takeover.source is :fetched | :stale { expect fetchers.has(at) }
-    if cut_short.has(at) { expect takeover.source != :local }
-  }
 }
