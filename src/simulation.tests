@@ -14,6 +14,15 @@ fn Simulation.takeovers(self) -> List<Takeover?> { @handovers.map(handover => ha
 // A fetch takes a round trip by radio and one over the backhaul.
 const fetched: Takeover? = Takeover { source: :fetched, delay: 420ms }
 
+// A prepared copy needs only the round trip by radio.
+const prepared: Takeover? = Takeover { source: :prepared, delay: 20ms }
+
+fn Simulation.endings(self, ending: Ending) -> List<Int> {
+  @stations.map(station => station.memory.count_of(ending))
+}
+
+// Trips and handovers
+
 test "a trip's state follows the truck from station to station" {
   simulation = checked_run(mine([trip("pit fork crusher")]))
   expect simulation.handovers.map(handover => handover.at) == [31s, 91s]
@@ -94,12 +103,33 @@ test "a truck drives its trips by start time, one at a time, wherever they begin
 
 test "a mine with no trips has nothing to do" { expect checked_run(mine([])).handovers == [] }
 
-// A prepared copy needs only the round trip by radio.
-const prepared: Takeover? = Takeover { source: :prepared, delay: 20ms }
-
-fn Simulation.endings(self, ending: Ending) -> List<Int> {
-  @stations.map(station => station.memory.count_of(ending))
+test "a handover is missed if the truck is moved elsewhere before it's heard" {
+  gaps = [gap("fork", 0, 70)]
+  simulation = checked_run(mine([trip("pit fork"), trip("dump fork")], gaps))
+  expect simulation.takeovers() == [none, fetched]
 }
+
+test "a late reply from the station behind doesn't end a handover's delay" {
+  var plan = mine([trip("pit fork")])
+  plan.radio.delay_ms = 800
+  expect checked_run(plan).takeovers() == [Takeover { source: :fetched, delay: 2s }]
+}
+
+test "a receipt that's still under way at a handover doesn't undo the takeover" {
+  // The pit confirms 30 readings at 1030.8 s, and then loses power. The truck comes near the fork
+  // at 1031 s, before it hears that, and the fork takes over with a copy of the first 20.
+  outages = [outage("pit", 1031, 5000)]
+  trips = far_apart(["pit fork crusher", "pit fork crusher"])
+  var plan = mine(trips, outages: outages, save_ms: 400)
+  plan.radio.delay_ms = 400
+  plan.backhaul.delay_ms = 1000
+
+  // So the trip goes on without the pit, and the crusher gets a copy too.
+  in_time: Takeover? = Takeover { source: :prepared, delay: 800ms }
+  expect checked_run(plan).takeovers()[2..] == [in_time, in_time]
+}
+
+// Copies
 
 test "once a route has been seen, copies are waiting along it" {
   simulation = checked_run(mine(far_apart(["pit fork crusher", "pit fork crusher"])))
@@ -148,6 +178,16 @@ test "a copy that the truck never reaches by radio expires" {
   expect simulation.endings(:expired) == [0, 0, 1, 0]
 }
 
+test "a save that ends after its session doesn't prolong the session's copies" {
+  // The pit last hears the truck at 1030 s, and its saves end from 1070 s on. So its only copy is
+  // the one from 1000 s, which has expired when the radio comes back.
+  gaps = [gap("fork", 1000, 1650)]
+  simulation = checked_run(mine(far_apart(["pit fork", "pit fork"]), gaps, save_ms: 60_000))
+  expect simulation.endings(:expired) == [0, 1, 0, 0]
+}
+
+// Outages
+
 test "a power cut at any second, of any station on the route, loses no reading" {
   station = each("pit", "fork", "crusher")
   from = 1000 + each(0..125)
@@ -190,14 +230,6 @@ test "a copy that expired at a quiet station isn't blamed on a later outage" {
   expect simulation.endings(:expired) == [0, 1, 0, 0]
 }
 
-test "a save that ends after its session doesn't prolong the session's copies" {
-  // The pit last hears the truck at 1030 s, and its saves end from 1070 s on. So its only copy is
-  // the one from 1000 s, which has expired when the radio comes back.
-  gaps = [gap("fork", 1000, 1650)]
-  simulation = checked_run(mine(far_apart(["pit fork", "pit fork"]), gaps, save_ms: 60_000))
-  expect simulation.endings(:expired) == [0, 1, 0, 0]
-}
-
 test "a station with no power doesn't hear an upload that was already under way" {
   outages = [outage("pit", 1, 99)]
   var plan = mine([trip("pit fork")], outages: outages)
@@ -205,39 +237,7 @@ test "a station with no power doesn't hear an upload that was already under way"
   expect checked_run(plan).stations[0].memory.peak == 0
 }
 
-test "a handover is missed if the truck is moved elsewhere before it's heard" {
-  gaps = [gap("fork", 0, 70)]
-  simulation = checked_run(mine([trip("pit fork"), trip("dump fork")], gaps))
-  expect simulation.takeovers() == [none, fetched]
-}
-
-test "a late reply from the station behind doesn't end a handover's delay" {
-  var plan = mine([trip("pit fork")])
-  plan.radio.delay_ms = 800
-  expect checked_run(plan).takeovers() == [Takeover { source: :fetched, delay: 2s }]
-}
-
-test "a receipt that's still under way at a handover doesn't undo the takeover" {
-  // The pit confirms 30 readings at 1030.8 s, and then loses power. The truck comes near the fork
-  // at 1031 s, before it hears that, and the fork takes over with a copy of the first 20.
-  outages = [outage("pit", 1031, 5000)]
-  trips = far_apart(["pit fork crusher", "pit fork crusher"])
-  var plan = mine(trips, outages: outages, save_ms: 400)
-  plan.radio.delay_ms = 400
-  plan.backhaul.delay_ms = 1000
-
-  // So the trip goes on without the pit, and the crusher gets a copy too.
-  in_time: Takeover? = Takeover { source: :prepared, delay: 800ms }
-  expect checked_run(plan).takeovers()[2..] == [in_time, in_time]
-}
-
-test "a turn is learned even if the next trip begins before the truck can report it" {
-  // The radio only comes back at the crusher itself, in the second that the truck starts back.
-  var plan = mine([trip("pit fork crusher"), trip("crusher fork pit")])
-  plan.trips[0].legs[1].dead_zones = [DeadZone { from_metres: 250, to_metres: 600 }]
-  expect checked_run(plan).stations[1].turns.exits_after(StationId(0))
-    == [Exit { to: StationId(2), times_seen: 1 }]
-}
+// Traffic
 
 test "a radio that repeats and reorders messages isn't flooded" {
   var plan = mine([trip("pit fork")])
@@ -267,6 +267,16 @@ test "repeated messages never make the traffic grow with time, in any mine" (see
     expect simulation.radio.sent_count + simulation.backhaul.sent_count
       <= most_messages_a_second * truck_seconds
   }
+}
+
+// Learned turns
+
+test "a turn is learned even if the next trip begins before the truck can report it" {
+  // The radio only comes back at the crusher itself, in the second that the truck starts back.
+  var plan = mine([trip("pit fork crusher"), trip("crusher fork pit")])
+  plan.trips[0].legs[1].dead_zones = [DeadZone { from_metres: 250, to_metres: 600 }]
+  expect checked_run(plan).stations[1].turns.exits_after(StationId(0))
+    == [Exit { to: StationId(2), times_seen: 1 }]
 }
 
 // How often trucks went each way: from a station or a trip's start, through one, and on to another.
@@ -326,22 +336,7 @@ test "over sure links, a gap hides a turn only if its handover is missed" (seed:
   expect learned.all((turn, count) => count <= (driven.get(turn) else 0))
 }
 
-test "the rules hold in any mine, however bad its network" (seed: u32) {
-  set_time_limit(120s)
-  _ = checked_run(random_mine(seed), seed)
-}
-
-test "random mines reach every way to take over, and every way for a copy to end" {
-  set_time_limit(120s)
-  var sources = Set<Source>(), endings = Set<Ending>()
-  for seed in 0..100 {
-    simulation = checked_run(random_mine(seed), seed)
-    sources.extend(simulation.handovers.filter_map(handover => handover.takeover?.source))
-    endings.extend(Ending.all.filter(ending => simulation.endings(ending).sum() > 0))
-  }
-
-  expect sources == Set.of(Source.all) and endings == Set.of(Ending.all)
-}
+// Alarms
 
 // Every reading meets this rule, so the alarm is due at this second of the trip.
 fn mine_with_alarm(route: Str, second: Int, outages: List<OutageEntry> = []) -> Scenario {
@@ -402,4 +397,23 @@ test "a power cut at any second loses no alarm, even one that's due with the las
   var plan = mine_with_alarm("pit fork", each(25, 60), outages)
   plan.backhaul.loss_percent = 90
   expect checked_run(plan).control_room.heard.size == 1
+}
+
+// All of the rules, in random mines
+
+test "the rules hold in any mine, however bad its network" (seed: u32) {
+  set_time_limit(120s)
+  _ = checked_run(random_mine(seed), seed)
+}
+
+test "random mines reach every way to take over, and every way for a copy to end" {
+  set_time_limit(120s)
+  var sources = Set<Source>(), endings = Set<Ending>()
+  for seed in 0..100 {
+    simulation = checked_run(random_mine(seed), seed)
+    sources.extend(simulation.handovers.filter_map(handover => handover.takeover?.source))
+    endings.extend(Ending.all.filter(ending => simulation.endings(ending).sum() > 0))
+  }
+
+  expect sources == Set.of(Source.all) and endings == Set.of(Ending.all)
 }
