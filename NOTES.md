@@ -51,6 +51,7 @@ Neither SPEC.md nor README.md gives these.
   trip has begun since. Nothing confirms that news, or a withdrawal.
 
 ### Memory
+- When memory is full, an arriving truck takes the room of a copy, if there is one, with no wait.
 - A session ends after 10 seconds of silence. A session or a copy may last up to a second past its
   time, and copies that are left when the run ends count as expired.
 - Waits, owed saves and alarms that are waiting for an answer take no room in a station's memory.

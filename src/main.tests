@@ -6,7 +6,9 @@ with scenarios
 
 const fork_mine: Str = embed "../examples/fork.json"
 const fork_report: Str = embed "../test/fork.out"
+const hot_tire_mine: Str = embed "../examples/hot_tire.json"
 const pilbara_mine: Str = embed "../examples/pilbara.json"
+const readme: Str = embed "../README.md"
 
 // The owner's mines, each beside the report that's expected of it.
 const cases = embed "../test/cases/"
@@ -34,6 +36,15 @@ test "the report on a small mine" {
     expect run_command("fork.json --handovers") == CommandResult { stdout: fork_report }
     expect run_command("- --handovers", input: fork_mine) == CommandResult { stdout: fork_report }
     expect run_command("fork.json").stdout == fork_report.cut_text("\nEach handover").0
+  })
+}
+
+test "README.md shows its two mines, and what they really print" {
+  with_tool(() => {
+    stdout = run_command("- --alarms", input: hot_tire_mine).stdout
+    alarms = stdout.cut_text("\nAlarms\n").1 else panic("this mine has a rule")
+    expect readme.contains(fork_mine) and readme.contains(fork_report)
+    expect readme.contains(hot_tire_mine) and readme.contains(alarms)
   })
 }
 
